@@ -1,0 +1,46 @@
+test "the seat can be grabbed at a meter, and no further" {
+  var near = Parent { gap: 1000 }, far = Parent { gap: 1001 }
+  near.grab()
+  far.grab()
+  expect near.is_holding and not far.is_holding
+}
+
+test "a slower parent drops back, and a faster one never overtakes" {
+  var parent = Parent { pace: :walk }
+  for _ in 0..10 { parent.follow(250) }
+  expect parent.gap == closest_gap + 1000
+
+  parent.set_pace(:sprint)
+  for _ in 0..10 { parent.follow(250) }
+  expect parent.gap == closest_gap
+}
+
+test "the pace goes from standing to sprinting, and no further either way" {
+  var parent = Parent.new()
+  parent.slow_down()
+  expect parent.pace is :stand
+  for _ in 0..9 { parent.speed_up() }
+  expect parent.pace is :sprint
+}
+
+test "sprinting winds the parent, who can only walk until some breath is back" {
+  var parent = Parent { pace: :sprint }
+  for _ in 0..112 { parent.follow(250) }
+  expect parent.breath == 0 and parent.pace is :walk
+
+  for _ in 0..60 {
+    parent.speed_up()
+    expect parent.pace is :walk
+    parent.follow(250)
+  }
+
+  parent.speed_up()
+  expect parent.pace is :jog
+}
+
+test "holding the seat takes more breath than running free" {
+  var free = Parent { pace: :jog }, holding = Parent { pace: :jog, is_holding: true }
+  free.follow(250)
+  holding.follow(250)
+  expect holding.breath < free.breath < full_breath
+}
