@@ -16,7 +16,7 @@ pub type Roll = Int where -max_roll <= it <= max_roll
 // In centimeters a second, which is also millimeters a tick.
 pub type Speed = Int where 0 <= it <= 500
 
-// The most that a rider or a hand can change the roll by in a tick.
+// The most that a rider can change the roll by in a tick.
 pub type Strength = Int where 0 <= it <= 200
 
 pub table Side | sign: Int {
@@ -42,7 +42,7 @@ pub fn Bike.approach_speed(edit self, target: Speed, step: Speed) {
   @speed = target.clamp(@speed - step, @speed + step)
 }
 
-// Moves on by a tick, while something with this much strength tries to bring the bicycle upright.
+// Moves on by a tick, while a rider with this much strength tries to bring the bicycle upright.
 pub fn Bike.advance(edit self, strength: Strength) {
   // Gravity pulls harder at a deeper lean, and spinning wheels resist it.
   @push(@lean * (660 - @speed) / 26_000)
@@ -51,5 +51,12 @@ pub fn Bike.advance(edit self, strength: Strength) {
   @push((wanted_roll - @roll).clamp(-strength, strength))
 
   @lean = (@lean + @roll).clamp(-falling_lean, falling_lean)
+  @distance += @speed
+}
+
+// Moves on by a tick with a hand gripping the seat, which stops any fall at once.
+pub fn Bike.advance_held(edit self) {
+  @roll = (-@lean / 4).clamp(-max_roll, max_roll)
+  @lean += @roll
   @distance += @speed
 }

@@ -6,19 +6,23 @@ import io
 import screen_io { ScreenIo }
 import terminal
 import extra/term_ui as ui
-import ./bike { Bike }
+import ./game { Game }
 import ./view
 
 // Teach a child to ride a bicycle in one afternoon.
-data Options is cli.Cli {}
+data Options {
+  seed: Int?,  // choose the bumps in the path, to play the same afternoon again
+}
+
+Options is cli.Cli { seed as "--seed N" }
 
 // How long the program has to finish after a signal such as SIGTERM.
 const time_to_stop = 5s
 
 // Takes over the terminal, runs the view until it ends, and then puts the terminal back.
-fn run_on_screen(edit bicycle: Bike) -> ui.Ending {
+fn run_on_screen(edit state: Game) -> ui.Ending {
   (ending, received) = terminal.full_screen(time_to_stop, screen => with ScreenIo = screen.io() {
-    ui.run(edit bicycle, (edit draft, edit provider) => with ui.View = edit provider {
+    ui.run(edit state, (edit draft, edit provider) => with ui.View = edit provider {
       view.show(edit draft)
     })
   })
@@ -29,9 +33,9 @@ fn run_on_screen(edit bicycle: Bike) -> ui.Ending {
 }
 
 fn main() -> u8 {
-  _ = cli.read<Options>("letgo") catch e { return cli.report(e) }
-  var bicycle = Bike {}
-  ending = run_on_screen(edit bicycle) catch e {
+  options = cli.read<Options>("letgo") catch e { return cli.report(e) }
+  var state = Game.new(options.seed else Random.below(1_000_000))
+  ending = run_on_screen(edit state) catch e {
     return io.report(1, "letgo: can't use the terminal: {e}")
   }
 

@@ -1,10 +1,10 @@
 // A Session runs the view with no terminal.
 
-test "a nudge tips the bicycle" {
-  var bicycle = Bike {}, session = ui.Session.new((80, 24))
-  session.send_keys("\x1b[C")
-  _ = session.render((edit provider) => with ui.View = edit provider { show(edit bicycle) })
+test "Space pushes off, and time moves the bicycle" {
+  var state = Game.new(1), session = ui.Session.new((80, 24))
+  session.send_keys(" ")
+  _ = session.render((edit provider) => with ui.View = edit provider { show(edit state) })
   session.advance(tick)
-  _ = session.render((edit provider) => with ui.View = edit provider { show(edit bicycle) })
-  expect bicycle.lean > 0
+  _ = session.render((edit provider) => with ui.View = edit provider { show(edit state) })
+  expect state.parent.is_holding and state.bike.distance > 0
 }

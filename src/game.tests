@@ -1,0 +1,98 @@
+fn Game.run(edit self, ticks: Int) -> List<Event> {
+  var events = List<Event>()
+  for _ in 0..ticks {
+    if @tick() is some(event) { events.push(event) }
+  }
+
+  events
+}
+
+// A game in which the parent has just let go at a jog, with the bicycle at this lean.
+fn released_at(lean: Int) -> Game {
+  var game = Game.new(1)
+  _ = game.act(:grab)
+  _ = game.run(20)
+  _ = game.act(:let_go)
+  _ = game.tick()
+  (game.bike.lean, game.bike.roll) = (lean, 0)
+  game
+}
+
+// Runs to the next event, which has to come within ten seconds.
+fn Game.next_event(edit self) -> Event {
+  for _ in 0..100 {
+    if @tick() is some(event) { return event }
+  }
+
+  panic("nothing happened")
+}
+
+test "a wobble that's left alone teaches the child" {
+  var game = released_at(-900)
+  lesson = Situation { side: :left, depth: :slight, tempo: :steady }
+  expect game.next_event() == :recovered(lesson)
+  expect game.child.skills.at(lesson) == 24 and game.recoveries == 1
+}
+
+test "a nudge, a hold or a grab between two ticks spoils the lesson and ends the solo" {
+  var game = released_at(-900)
+  _ = game.run(3)
+  expect game.solo.current == 3
+
+  touches: List<List<Action>> = [[:nudge(:right)], [:grab], [:grab, :let_go]]
+  for action in touches[each(0..3)] { _ = game.act(action) }
+  _ = game.tick()
+  expect game.solo.current == 0 and game.solo.longest == 3
+  expect game.next_event() == :steadied and game.child.skills == Child.new().skills
+}
+
+test "a nudge can start a wobble for the child to learn from" {
+  var game = released_at(0)
+  game.rng = random.new(2)
+  _ = game.act(:nudge(:right))
+  expect game.next_event() is :recovered(Situation { side: :right, .. })
+}
+
+test "a grab at the last moment prevents a fall" {
+  var game = released_at(3399)
+  game.bike.roll = 500
+  _ = game.act(:grab)
+  expect game.next_event() == :steadied and game.falls == 0
+}
+
+test "a parent who has dropped back can't touch the seat, and the solo goes on" {
+  var game = released_at(0)
+  game.parent.set_pace(:stand)
+  _ = game.run(3)
+  expect game.act(each(Action.grab, Action.nudge(:left))) == :out_of_reach
+  _ = game.tick()
+  expect not game.parent.is_holding and game.solo.current == 4
+}
+
+test "a fall costs confidence and time, and then the child is ready again" {
+  var game = released_at(3000)
+  expect game.next_event() == :fell
+  expect game.child.confidence == 300 and game.falls == 1 and game.solo.current == 0
+
+  _ = game.run(ticks_to_get_up)
+  _ = game.act(:grab)
+  expect game.phase is :fallen(_) and not game.parent.is_holding
+  _ = game.tick()
+  expect game.phase is :standing and game.bike.lean == 0
+}
+
+test "holding all the way teaches nothing but reliance" {
+  var game = Game.new(1)
+  _ = game.act(:grab)
+  expect game.run(600).is_empty()
+  expect game.child.skills == Child.new().skills and game.child.reliance == child.full
+  expect game.solo.longest == 0
+}
+
+test "the parent can bring the bicycle to a stop, which doesn't count as riding alone" {
+  var game = released_at(0)
+  for action in [Action.grab, :slow_down, :slow_down] { _ = game.act(action) }
+  _ = game.run(100)
+  expect game.phase is :standing and game.solo.longest == 0
+  expect game.parent.breath == parent.full_breath
+}
