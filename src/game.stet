@@ -3,11 +3,12 @@ import random { Rng }
 import ./bike { Bike, Side, Speed, is_upright, ticks_per_second }
 import ./child { Child }
 import ./parent { Parent }
-import ./park { Stretch }
+import ./park { Stretch, lap_length }
 import ./skills { Situation }
 import ./solo { Solo }
 import ./wobble { Sample, Wobble }
 
+pub const afternoon_ticks = 240 * ticks_per_second
 const ticks_to_get_up = 3 * ticks_per_second
 const nudge_roll = 160
 
@@ -15,18 +16,26 @@ const nudge_roll = 160
 const pushing_step = 20
 const pedaling_step = 6
 
+// The child starts the last ride with a kick of their own.
+const kick_off_speed = 200
+
 pub type Phase =
   | standing
   | riding
   | fallen(Size)  // with the ticks that it will still take to get up, once the parent is there
+  | dusk          // Practice is over, and the last ride waits for the player.
+  | last_ride
+  | over
 
-pub type Action = grab | let_go | nudge(Side) | speed_up | slow_down
+pub type Action = grab | let_go | nudge(Side) | speed_up | slow_down | move_on
 
 // Something that happened, for the screen to remark on.
 pub type Event = jolted | recovered(Situation) | steadied | fell | out_of_reach
 
 pub type Game {
   pub readonly phase: Phase = :standing,
+  // How much of the afternoon has gone.
+  pub readonly ticks: Size = 0,
   pub readonly bike: Bike = Bike {},
   pub readonly child: Child = Child.new(),
   pub readonly parent: Parent = Parent.new(),
@@ -43,11 +52,18 @@ pub type Game {
 
 pub fn Game.new(seed: Int) -> Game { Game { rng: random.new(seed) } }
 
+pub fn Game.is_practicing(self) -> Bool { @phase is :standing | :riding | :fallen(_) }
+
+pub fn Game.has_made_it(self) -> Bool { @phase is :over and not @bike.has_fallen() }
+
+// `move_on` ends practice early from a standstill, and starts the last ride at dusk.
 pub fn Game.act(edit self, action: Action) -> Event? {
   match @phase {
-    :standing => if action is :grab { @push_off() }
+    :standing if action is :grab => @push_off()
+    :standing if action is :move_on => @end_practice()
     :riding => return @act_while_riding(action)
-    :fallen(_) => {}
+    :dusk if action is :move_on => (@phase, @bike) = (:last_ride, Bike { speed: kick_off_speed })
+    :standing | :fallen(_) | :dusk | :last_ride | :over => {}
   }
 
   none
@@ -71,23 +87,34 @@ fn Game.act_while_riding(edit self, action: Action) -> Event? {
     :let_go => @parent.let_go()
     :speed_up => @parent.speed_up()
     :slow_down => @parent.slow_down()
+    :move_on => {}
   }
 
   none
 }
 
 pub fn Game.tick(edit self) -> Event? {
+  var event: Event? = none
   match @phase {
-    :standing => {
-      @child.rest()
-      @parent.follow(0)
-    }
-    :riding => return @practice()
+    :standing => @rest()
+    :riding => event = @practice()
     :fallen(ticks_left) => @help_up(ticks_left)
+    :last_ride => event = @ride_alone()
+    :dusk | :over => @solo.record(false)
   }
 
+  if @is_practicing() {
+    @ticks += 1
+    if @ticks >= afternoon_ticks { @end_practice() }
+  }
+
+  event
+}
+
+fn Game.rest(edit self) {
   @solo.record(false)
-  none
+  @child.rest()
+  @parent.follow(0)
 }
 
 fn Game.practice(edit self) -> Event? {
@@ -103,6 +130,7 @@ fn Game.practice(edit self) -> Event? {
 }
 
 fn Game.help_up(edit self, ticks_left: Size) {
+  @solo.record(false)
   if not @parent.can_reach() { return @parent.follow(0) }
   if ticks_left == 0 { return @stand_up() }
   @parent.stop()
@@ -116,6 +144,20 @@ fn Game.stand_up(edit self) {
   @wobble = Wobble.new()
   @parent.stand_behind()
   (@nudge, @is_touched) = (none, false)
+}
+
+// The walk back to the gate ends any solo that was under way.
+fn Game.end_practice(edit self) {
+  @stand_up()
+  @phase = :dusk
+  @bike.distance = 0
+  @solo.record(false)
+}
+
+fn Game.ride_alone(edit self) -> Event? {
+  event = @ride()
+  if @bike.has_fallen() or @bike.distance >= lap_length { @phase = :over }
+  event
 }
 
 // Moves the bicycle on by a tick, and works out what the child makes of it.

@@ -96,3 +96,62 @@ test "the parent can bring the bicycle to a stop, which doesn't count as riding 
   expect game.phase is :standing and game.solo.longest == 0
   expect game.parent.breath == parent.full_breath
 }
+
+fn at_last_ride(seed: Int) -> Game {
+  var game = Game.new(seed)
+  for _ in 0..2 { _ = game.act(:move_on) }
+  game
+}
+
+test "the afternoon ends on time, even in the middle of a ride" {
+  var game = Game.new(1)
+  _ = game.act(:grab)
+  _ = game.run(afternoon_ticks - 1)
+  expect game.phase is :riding
+  _ = game.run(100)
+  expect game.phase is :dusk and not game.parent.is_holding and game.ticks == afternoon_ticks
+}
+
+test "a solo that dusk cuts short isn't added to the last ride" {
+  var game = released_at(0)
+  game.ticks = afternoon_ticks - 3
+  _ = game.run(3)
+  _ = game.act(:move_on)
+  _ = game.tick()
+  expect game.solo.current == 1 and game.solo.longest == 3
+}
+
+test "the last ride can't be called in the middle of a ride" {
+  var game = released_at(0)
+  _ = game.act(:move_on)
+  expect game.phase is :riding
+}
+
+test "no key changes the last ride" (seed: Int, actions: List<Action>) {
+  var watched = at_last_ride(seed), meddled = at_last_ride(seed)
+  for action in actions {
+    _ = meddled.act(action)
+    expect meddled.run(3) == watched.run(3)
+    expect meddled.bike == watched.bike and meddled.solo.longest == watched.solo.longest
+  }
+}
+
+test "a child who hasn't practiced falls on the last ride, and that ends it" {
+  var game = at_last_ride(1)
+  _ = game.run(1000)
+  expect game.phase is :over and not game.has_made_it() and game.falls == 1
+}
+
+test "a child who has mastered everything rides the whole lap" {
+  var game = at_last_ride(each(1..=20))
+  for _ in 0..5 {
+    for side in Side.all {
+      for depth in skills.Depth.all {
+        for tempo in skills.Tempo.all { game.child.recover_alone(Situation { side, depth, tempo }) }
+      }
+    }
+  }
+
+  _ = game.run(1000)
+  expect game.has_made_it() and game.solo.longest > 400
+}
