@@ -35,7 +35,7 @@ table steering(depth: Depth) -> (Int, Int) {
 pub fn Child.strength(self, situation: Situation) -> Strength {
   (novice, expert) = steering(situation.depth)
   learned = novice * mastered + (expert - novice) * @skills.at(situation)
-  nerve_percent = 80 + 30 * @confidence / full
+  nerve_percent = 88 + 20 * @confidence / full
   effort_percent = 100 - 40 * @reliance / full
   learned * nerve_percent * effort_percent / (mastered * 100 * 100)
 }

@@ -31,7 +31,7 @@ test "a wobble that's left alone teaches the child" {
   var game = released_at(-900)
   lesson = Situation { side: :left, depth: :slight, tempo: :steady }
   expect game.next_event() == :recovered(lesson)
-  expect game.child.skills.at(lesson) == 24 and game.recoveries == 1
+  expect game.child.skills.at(lesson) == 34 and game.recoveries == 1
 }
 
 test "a nudge, a hold or a grab between two ticks spoils the lesson and ends the solo" {

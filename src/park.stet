@@ -9,12 +9,12 @@ pub const lap_length = stretch_length * Stretch.all.size
 // The stretches come in this order. `slope` is what one adds to the child's own speed, and
 // `hardest_jolt` is the most roll that a jolt there gives.
 pub table Stretch | title: Str    | hint: Str     | slope: Int | bend: Side? | hardest_jolt: Int {
-  lawn            | "Long Lawn"   | "level"       | 0          | none        | 220
-  pond            | "Duck Pond"   | "bends left"  | 0          | :left       | 260
-  climb           | "Kite Hill"   | "uphill"      | -100       | none        | 220
-  descent         | "The Dip"     | "downhill"    | 130        | none        | 290
-  oaks            | "Old Oaks"    | "bumpy"       | 0          | none        | 300
-  roses           | "Rose Garden" | "bends right" | 0          | :right      | 260
+  lawn            | "Long Lawn"   | "level"       | 0          | none        | 250
+  pond            | "Duck Pond"   | "bends left"  | 0          | :left       | 300
+  climb           | "Kite Hill"   | "uphill"      | -100       | none        | 250
+  descent         | "The Dip"     | "downhill"    | 130        | none        | 330
+  oaks            | "Old Oaks"    | "bumpy"       | 0          | none        | 340
+  roses           | "Rose Garden" | "bends right" | 0          | :right      | 300
 }
 
 pub fn Stretch.at(distance: Size) -> Stretch {

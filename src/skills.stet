@@ -29,8 +29,8 @@ pub fn Situation.at(lean: Lean, speed: Speed) -> Situation {
 pub const mastered = 100
 pub type Skill = Int where 0 <= it <= mastered
 
-const direct_gain = 24
-const nearby_gain = 8
+const direct_gain = 34
+const nearby_gain = 5
 
 // The levels are by side, then depth, then tempo.
 pub type Skills { levels: [[[Skill; 3]; 3]; 2] = [[[0; 3]; 3]; 2] }

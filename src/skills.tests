@@ -9,12 +9,12 @@ test "a lesson teaches its own situation most, and its neighbors a little" {
   var skills = Skills.new()
   skills.learn(Situation { side: :right, depth: :slight, tempo: :steady })
   expect skills.levels[0] == [[0, 0, 0], [0, 0, 0], [0, 0, 0]]
-  expect skills.levels[1] == [[8, 24, 8], [0, 8, 0], [0, 0, 0]]
+  expect skills.levels[1] == [[5, 34, 5], [0, 5, 0], [0, 0, 0]]
 }
 
-test "five lessons master a situation" (lesson: Situation) {
+test "three lessons master a situation" (lesson: Situation) {
   var skills = Skills.new()
-  for _ in 0..5 {
+  for _ in 0..3 {
     expect skills.at(lesson) < mastered
     skills.learn(lesson)
   }
