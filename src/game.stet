@@ -1,10 +1,10 @@
 // One afternoon in the park. Only `act` and `tick` change it, and neither knows about the screen.
 import random { Rng }
 import ./bike { Bike, Side, Speed, is_upright, ticks_per_second }
-import ./child { Child }
-import ./parent { Parent }
+import ./child { Child, full, grace_ticks }
+import ./parent { Parent, arms_reach }
 import ./park { Stretch, lap_length }
-import ./skills { Situation }
+import ./skills { Situation, is_similar, mastered }
 import ./solo { Solo }
 import ./wobble { Sample, Wobble }
 
@@ -49,6 +49,14 @@ pub type Game {
   pub readonly nudge: Side? = none,
   rng: Rng,
 }
+  // Every way of helping counts as a touch.
+  claim if @parent.is_holding or @nudge is not none { @is_touched }
+  // **Arm's reach**, and **the last ride is hands off.**
+  claim if @is_touched { @parent.gap <= arms_reach and @phase is :riding }
+  claim if @phase is :standing { @parent.gap <= arms_reach and @parent.pace is :stand }
+  claim if @phase is :standing | :riding | :dusk | :last_ride { not @bike.has_fallen() }
+  claim if @phase is :standing | :dusk { @bike.lean == 0 }
+  claim @wobble.samples.is_empty() == is_upright(@bike.lean)
 
 pub fn Game.new(seed: Int) -> Game { Game { rng: random.new(seed) } }
 
@@ -58,6 +66,30 @@ pub fn Game.has_made_it(self) -> Bool { @phase is :over and not @bike.has_fallen
 
 // `move_on` ends practice early from a standstill, and starts the last ride at dusk.
 pub fn Game.act(edit self, action: Action) -> Event? {
+  // A key never teaches by itself, turns the clock back or hides a touch from the next tick.
+  claim @child == old @child and @wobble == old @wobble and @ticks == old @ticks
+  claim @solo.longest == old @solo.longest
+  claim if old @is_touched { @is_touched }
+  claim if @is_practicing() { (old self).is_practicing() }
+  claim if old @phase is :riding { @bike == old @bike and identical(@solo, old @solo) }
+
+  // **Arm's reach.** Within it a grab or a nudge always works, and beyond it neither does anything.
+  claim if old @phase is :riding and action is :grab | :nudge(_) {
+    if old @parent.gap > arms_reach {
+      identical(self, old self)
+    } else if action is :nudge(side) {
+      @nudge == some(side)
+    } else {
+      @parent.is_holding
+    }
+  }
+
+  // Nothing else counts as a touch.
+  claim if action is not :grab | :nudge(_) { @is_touched == old @is_touched }
+
+  // **Hands off.** No key changes anything in the last ride, or after it.
+  claim if old @phase is :last_ride | :over { identical(self, old self) }
+
   match @phase {
     :standing if action is :grab => @push_off()
     :standing if action is :move_on => @end_practice()
@@ -70,6 +102,8 @@ pub fn Game.act(edit self, action: Action) -> Event? {
 }
 
 fn Game.push_off(edit self) {
+  proved require @phase is :standing
+
   @phase = :riding
   @parent.grab()
   @parent.set_pace(:jog)
@@ -77,6 +111,8 @@ fn Game.push_off(edit self) {
 }
 
 fn Game.act_while_riding(edit self, action: Action) -> Event? {
+  proved require @phase is :riding
+
   match action {
     :grab | :nudge(_) if not @parent.can_reach() => return :out_of_reach
     :grab => {
@@ -94,16 +130,78 @@ fn Game.act_while_riding(edit self, action: Action) -> Event? {
 }
 
 pub fn Game.tick(edit self) -> Event? {
+  spec is_moving = (old @phase) is :riding | :last_ride
+  spec goes_on = (old @ticks) + 1 < afternoon_ticks or not (old self).is_practicing()
+
+  // **Only without help.** The child learns only on coming back upright, from a wobble in which no
+  // tick was touched, and always learns from that.
+  claim (result is :recovered(_)) or @child.skills == old @child.skills
+  claim if result is :recovered(_) {
+    is_moving and is_upright(@bike.lean) and not old @is_touched and is_unaided(old @wobble)
+  }
+
+  claim if is_moving and goes_on and is_upright(@bike.lean) and not old @is_touched {
+    if is_unaided(old @wobble) { result is :recovered(_) }
+  }
+
+  // The wobble has every tick that was ridden off upright, with its touch.
+  claim if is_moving and @phase is :riding | :last_ride and not is_upright(@bike.lean) {
+    @wobble.samples
+      == old @wobble.samples
+        + [Sample { lean: @bike.lean, speed: @bike.speed, is_touched: old @is_touched }]
+  }
+
+  // **Only similar situations** to one that the child was really in.
+  claim if result is :recovered(lesson) {
+    any sample in old @wobble.samples { lesson == Situation.at(sample.lean, sample.speed) }
+  }
+
+  claim if result is :recovered(lesson) {
+    every other: Situation {
+      if is_similar(lesson, other) {
+        @child.skills.at(other) > (old @child).skills.at(other)
+          or @child.skills.at(other) == mastered
+      } else {
+        @child.skills.at(other) == (old @child).skills.at(other)
+      }
+    }
+  }
+
+  // **The longest solo** is worked out from a true record of the ticks. Dusk adds a break to it.
+  claim @solo.history
+    == old @solo.history
+      + [is_moving and not old @is_touched and result is not :fell]
+      + if goes_on { [] } else { [false] }
+
+  // **Falls cost confidence,** and a child who's being held never falls.
+  claim if is_moving and goes_on { (result is :fell) == @bike.has_fallen() }
+  claim if result is :fell {
+    @child.confidence < old @child.confidence or @child.confidence == 0
+  }
+
+  claim if old @parent.is_holding { result is not :fell }
+
+  // **Constant holding** teaches reliance, and nothing but a touch does.
+  claim if old @parent.is_holding and old @child.held_ticks >= grace_ticks {
+    @child.reliance > old @child.reliance or @child.reliance == full
+  }
+
+  claim if not old @is_touched { @child.reliance <= old @child.reliance }
+
+  // **One afternoon.** Practice always uses up time, and never resumes once it's over.
+  claim if (old self).is_practicing() { @ticks == old @ticks + 1 } else { not @is_practicing() }
+  claim if @ticks >= afternoon_ticks { not @is_practicing() }
+
+  was_practicing = @is_practicing()
   var event: Event? = none
   match @phase {
     :standing => @rest()
-    :riding => event = @practice()
+    :riding | :last_ride => event = @ride()
     :fallen(ticks_left) => @help_up(ticks_left)
-    :last_ride => event = @ride_alone()
     :dusk | :over => @solo.record(false)
   }
 
-  if @is_practicing() {
+  if was_practicing {
     @ticks += 1
     if @ticks >= afternoon_ticks { @end_practice() }
   }
@@ -111,35 +209,33 @@ pub fn Game.tick(edit self) -> Event? {
   event
 }
 
+spec fn is_unaided(stumble: Wobble) -> Bool {
+  stumble.samples.size > 0 and every sample in stumble.samples { not sample.is_touched }
+}
+
 fn Game.rest(edit self) {
+  proved require @phase is :standing
+
   @solo.record(false)
   @child.rest()
   @parent.follow(0)
 }
 
-fn Game.practice(edit self) -> Event? {
-  event = @ride()
-  if @bike.has_fallen() {
-    @phase = :fallen(ticks_to_get_up)
-    @parent.set_pace(:jog)
-  } else if @bike.speed == 0 {
-    @stand_up()
-  }
-
-  event
-}
-
 fn Game.help_up(edit self, ticks_left: Size) {
+  proved require @phase is :fallen(_)
+
   @solo.record(false)
   if not @parent.can_reach() { return @parent.follow(0) }
-  if ticks_left == 0 { return @stand_up() }
+  if ticks_left == 0 { return @stand_up(:standing) }
   @parent.stop()
   @parent.follow(0)
   @phase = :fallen(ticks_left - 1)
 }
 
-fn Game.stand_up(edit self) {
-  @phase = :standing
+fn Game.stand_up(edit self, next: Phase) {
+  proved require next is :standing | :dusk
+
+  @phase = next
   @bike = Bike { distance: @bike.distance }
   @wobble = Wobble.new()
   @parent.stand_behind()
@@ -148,23 +244,26 @@ fn Game.stand_up(edit self) {
 
 // The walk back to the gate ends any solo that was under way.
 fn Game.end_practice(edit self) {
-  @stand_up()
-  @phase = :dusk
+  @stand_up(:dusk)
   @bike.distance = 0
   @solo.record(false)
 }
 
-fn Game.ride_alone(edit self) -> Event? {
-  event = @ride()
-  if @bike.has_fallen() or @bike.distance >= lap_length { @phase = :over }
-  event
-}
-
 // Moves the bicycle on by a tick, and works out what the child makes of it.
 fn Game.ride(edit self) -> Event? {
+  proved require @phase is :riding | :last_ride
+
   was_touched = @is_touched
   was_wobbling = @wobble.is_under_way()
-  is_jolted = @move_bike()
+  var event: Event? = none
+  if @parent.is_holding {
+    @bike.approach_speed(@parent.pace.speed, pushing_step)
+    @bike.advance_held()
+  } else {
+    if @nudge is some(side) { @bike.push(side.sign * nudge_roll) }
+    if coast(edit @bike, @child, edit @rng) { event = :jolted }
+  }
+
   (@nudge, @is_touched) = (none, @parent.is_holding)
   @parent.follow(@bike.speed)
   @child.ride(was_touched)
@@ -174,34 +273,25 @@ fn Game.ride(edit self) -> Event? {
   if @wobble.watch(sample) is some(lesson) {
     @child.recover_alone(lesson)
     @recoveries += 1
-    return :recovered(lesson)
-  }
-
-  if @bike.has_fallen() {
+    event = :recovered(lesson)
+  } else if @bike.has_fallen() {
     @child.fall()
     @falls += 1
-    return :fell
+    event = :fell
+  } else if was_wobbling and is_upright(@bike.lean) {
+    event = :steadied
   }
 
-  if was_wobbling and is_upright(@bike.lean) {
-    :steadied
-  } else if is_jolted {
-    :jolted
-  } else {
-    none
-  }
-}
-
-// Returns whether something on the path jolted the bicycle.
-fn Game.move_bike(edit self) -> Bool {
-  if @parent.is_holding {
-    @bike.approach_speed(@parent.pace.speed, pushing_step)
-    @bike.advance_held()
-    return false
+  if @phase is :last_ride {
+    if @bike.has_fallen() or @bike.distance >= lap_length { @phase = :over }
+  } else if @bike.has_fallen() {
+    @phase = :fallen(ticks_to_get_up)
+    @parent.set_pace(:jog)
+  } else if @bike.speed == 0 {
+    @stand_up(:standing)
   }
 
-  if @nudge is some(side) { @bike.push(side.sign * nudge_roll) }
-  coast(edit @bike, @child, edit @rng)
+  event
 }
 
 // Moves a bicycle that only the child is steering, and returns whether it was jolted.
