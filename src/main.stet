@@ -6,7 +6,7 @@ import io
 import screen_io { ScreenIo }
 import terminal
 import extra/term_ui as ui
-import ./game { Game }
+import ./app { App }
 import ./view
 
 // Teach a child to ride a bicycle in one afternoon.
@@ -20,7 +20,7 @@ Options is cli.Cli { seed as "--seed N" }
 const time_to_stop = 5s
 
 // Takes over the terminal, runs the view until it ends, and then puts the terminal back.
-fn run_on_screen(edit state: Game) -> ui.Ending {
+fn run_on_screen(edit state: App) -> ui.Ending {
   (ending, received) = terminal.full_screen(time_to_stop, screen => with ScreenIo = screen.io() {
     ui.run(edit state, (edit draft, edit provider) => with ui.View = edit provider {
       view.show(edit draft)
@@ -34,7 +34,7 @@ fn run_on_screen(edit state: Game) -> ui.Ending {
 
 fn main() -> u8 {
   options = cli.read<Options>("letgo") catch e { return cli.report(e) }
-  var state = Game.new(options.seed else Random.below(1_000_000))
+  var state = App.new(options.seed else Random.below(1_000_000))
   ending = run_on_screen(edit state) catch e {
     return io.report(1, "letgo: can't use the terminal: {e}")
   }

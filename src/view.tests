@@ -1,10 +1,49 @@
 // A Session runs the view with no terminal.
 
-test "Space pushes off, and time moves the bicycle" {
-  var state = Game.new(1), session = ui.Session.new((80, 24))
-  session.send_keys(" ")
-  _ = session.render((edit provider) => with ui.View = edit provider { show(edit state) })
-  session.advance(tick)
-  _ = session.render((edit provider) => with ui.View = edit provider { show(edit state) })
-  expect state.parent.is_holding and state.bike.distance > 0
+type Player { state: App, session: ui.Session }
+
+fn Player.new(size: (Int, Int) = (80, 24)) -> Player {
+  Player { state: App.new(1), session: ui.Session.new(size) }
+}
+
+fn Player.look(edit self) -> Text {
+  @session.render((edit provider) => with ui.View = edit provider { show(edit @state) }).text()
+}
+
+// Types the keys, lets some ticks pass, and returns the screen.
+fn Player.play(edit self, keys: Str, ticks: Int = 0) -> Text {
+  @session.send_keys(keys)
+  for _ in 0..ticks {
+    _ = @look()
+    @session.advance(tick)
+  }
+
+  @look()
+}
+
+const up = "\x1b[A"
+const down = "\x1b[B"
+const right = "\x1b[C"
+const left = "\x1b[D"
+
+test "Space takes the seat however often it repeats, and X lets go" {
+  var player = Player.new()
+  expect player.play("    ", 10).contains("You have the seat")
+  expect player.play(each("x", "X")).contains("Robin is riding")
+}
+
+test "the arrows change the pace and nudge the seat" {
+  var player = Player.new()
+  _ = player.play(" x{up}{up}{down}{left}")
+  expect player.state.game.parent.pace is :run and player.state.game.nudge == :left
+  _ = player.play(right)
+  expect player.state.game.nudge == :right
+}
+
+test "P pauses and resumes" {
+  var player = Player.new()
+  _ = player.play("p", 5)
+  expect player.state.game.ticks == 0
+  _ = player.play("p", 5)
+  expect player.state.game.ticks == 5
 }

@@ -1,0 +1,50 @@
+// The game together with what only the screen cares about, such as a pause and the latest remarks.
+import ./bike { ticks_per_second }
+import ./game { Action, Event, Game }
+import ./remarks { Advice }
+
+const advice_ticks = 2 * ticks_per_second
+const speech_ticks = 2 * ticks_per_second
+const ticks_between_chatter = 6 * ticks_per_second
+
+pub type App {
+  pub readonly game: Game,
+  pub is_paused: Bool = false,
+  news: Advice? = none,
+  news_age: Size = 0,
+  speech: Text? = none,
+  speech_age: Size = ticks_between_chatter,
+}
+
+pub fn App.new(seed: Int) -> App { App { game: Game.new(seed) } }
+
+pub fn App.act(edit self, action: Action) {
+  if @is_paused { return }
+  if @game.act(action) is some(event) { @remark_on(event) }
+}
+
+pub fn App.tick(edit self) {
+  if @is_paused { return }
+  @news_age += 1
+  @speech_age += 1
+  if @game.tick() is some(event) { @remark_on(event) }
+  if @speech_age >= ticks_between_chatter and remarks.chatter(@game) is some(line) { @say(line) }
+}
+
+fn App.remark_on(edit self, event: Event) {
+  // Old news gives way to any event, so that it never hides a wobble or a fall.
+  (@news, @news_age) = (remarks.advice_after(event), 0)
+  if remarks.cry_at(event, @game) is some(line) { @say(line) }
+}
+
+fn App.say(edit self, line: Str) { (@speech, @speech_age) = (line, 0) }
+
+pub fn App.advice(self) -> Advice {
+  if @news is some(news) and @news_age < advice_ticks { return news }
+  remarks.standing_advice(@game)
+}
+
+// What the child is saying now.
+pub fn App.speaking(self) -> Text? {
+  if @speech_age < speech_ticks { @speech } else { none }
+}

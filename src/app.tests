@@ -1,0 +1,38 @@
+fn App.run(edit self, ticks: Int) {
+  for _ in 0..ticks { @tick() }
+}
+
+test "the child starts by asking for a promise, and then falls silent" {
+  var app = App.new(1)
+  app.run(1)
+  expect app.speaking() == "Promise you won't let go?"
+  app.run(speech_ticks)
+  expect app.speaking() is none
+}
+
+test "a long hold gets a warning" {
+  var app = App.new(1)
+  app.act(:grab)
+  app.run(29)
+  expect app.advice().tone is :plain
+  app.run(1)
+  expect app.advice().text.contains("lean on you")
+}
+
+test "a grab from too far away says why it failed" {
+  var app = App.new(1)
+  app.act(:grab)
+  app.run(20)
+  for action in [Action.let_go, :slow_down, :slow_down] { app.act(action) }
+  app.run(3)
+  app.act(:grab)
+  expect app.advice().text.contains("can't reach")
+}
+
+test "a pause stops time and the parent's hands" {
+  var app = App.new(1)
+  app.is_paused = true
+  app.act(:grab)
+  app.run(10)
+  expect app.game.ticks == 0 and app.game.phase is :standing
+}

@@ -1,0 +1,93 @@
+// The words of the afternoon: advice for the player, and what the child calls out.
+import ./bike { ticks_per_second }
+import ./game { Event, Game }
+import ./skills { Situation }
+
+pub type Tone = plain | good | warning
+pub data Advice { text: Text, tone: Tone = :plain }
+
+pub fn describe(situation: Situation) -> Text {
+  "a {situation.depth} {situation.side} lean at a {situation.tempo} speed"
+}
+
+// Advice about something that has just happened.
+pub fn advice_after(event: Event) -> Advice? {
+  match event {
+    :recovered(lesson) => Advice { text: "Robin saved {describe(lesson)}!", tone: :good }
+    :steadied => Advice { text: "You saved that one, so Robin didn't learn from it." }
+    :out_of_reach => Advice { text: "You can't reach! Press ↑ to run faster.", tone: :warning }
+    :jolted | :fell => none
+  }
+}
+
+// Advice for when nothing has just happened.
+pub fn standing_advice(state: Game) -> Advice {
+  match state.phase {
+    :standing => Advice { text: "Getting your breath back. Press Space to push off." }
+    :riding => riding_advice(state)
+    :fallen(_) => Advice {
+      text: "A fall, and Robin's confidence has taken a knock.",
+      tone: :warning,
+    }
+    :last_ride => Advice { text: "Hands in your pockets. It's all up to Robin now." }
+    :dusk | :over => Advice { text: "" }
+  }
+}
+
+fn riding_advice(state: Game) -> Advice {
+  if state.parent.is_winded {
+    Advice { text: "You're out of breath, and can only walk.", tone: :warning }
+  } else if state.parent.is_holding and state.child.is_settling_on_hand() {
+    Advice { text: "Robin is learning to lean on you. Press X to let go.", tone: :warning }
+  } else if state.parent.is_holding {
+    Advice { text: "You have the seat. Press X to let go." }
+  } else if not state.parent.can_reach() {
+    Advice { text: "Robin is out of reach. Press ↑ to catch up.", tone: :warning }
+  } else if state.wobble.is_under_way() and not state.wobble.was_helped() {
+    Advice { text: "A wobble! Can Robin save it? Space grabs the seat." }
+  } else {
+    Advice { text: "Robin is riding. Stay close." }
+  }
+}
+
+const timid = 300
+const bold = 750
+
+const startled_lines = ["Whoa!", "Uh-oh!", "Wobbly!", "Aaah!", "Eek!"]
+const proud_lines = ["I did it!", "Did you see that?", "That was me!", "I fixed it!"]
+const fallen_lines = ["You said you'd hold on!", "Ow! My knee!", "Stupid bike!", "Is it bleeding?"]
+
+// What the child calls out at an event. Counts choose the line, so it takes none of the game's
+// luck.
+pub fn cry_at(event: Event, state: Game) -> Str? {
+  match event {
+    :fell => fallen_lines[(state.falls + fallen_lines.size - 1) % fallen_lines.size]
+    :jolted if state.bike.roll.abs() > 220 =>
+      startled_lines[state.solo.current % startled_lines.size]
+    :recovered(lesson) if lesson.depth is not :slight =>
+      proud_lines[state.recoveries % proud_lines.size]
+    :jolted | :recovered(_) | :steadied | :out_of_reach => none
+  }
+}
+
+// What the child says into a silence.
+pub fn chatter(state: Game) -> Str? {
+  confidence = state.child.confidence
+  is_long_solo = state.solo.current >= 8 * ticks_per_second
+  match state.phase {
+    :standing if confidence < timid => "Can we go home?"
+    :standing => if state.bike.distance == 0 { "Promise you won't let go?" } else { "Again!" }
+    :riding if state.child.reliance > 300 => "Never ever let go, okay?"
+    :riding if confidence < timid => "Not so fast!"
+    :riding if confidence >= bold and (is_long_solo or state.parent.is_holding) =>
+      "You can let go now!"
+    :riding if state.parent.is_holding => "Don't let go!"
+    :riding => if is_long_solo {
+      "You're really good at holding!"
+    } else {
+      "Are you still holding on?"
+    }
+    :last_ride => if is_long_solo { "Look at me! Look at me!" } else { "Are you watching?" }
+    :fallen(_) | :dusk | :over => none
+  }
+}
