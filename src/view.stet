@@ -1,12 +1,15 @@
 // What the screen shows, and what each key does.
 import extra/term_ui as ui
-import extra/tui { Color, Key, Style }
+import extra/tui { Color, Key, Run, Style }
 import ./app { App }
 import ./bike { ticks_per_second }
-import ./game { Action }
+import ./game { Action, Phase }
+import ./gauges
 import ./remarks { Tone }
 
 const tick = 1s / ticks_per_second
+const min_columns = 72
+const min_rows = 20
 
 // A terminal doesn't report a key's release, and a held key repeats. So grabbing and letting go
 // have a key each, and neither can be undone by a repeat.
@@ -29,13 +32,53 @@ table color_of(tone: Tone) -> Color {
 
 // This runs again after every key or timer, so it changes the state only inside a handler.
 pub fn show(edit state: App) {
-  if ui.every("tick", tick) { state.tick() }
   ui.intercept_keys(event => event is :key(key, :plain) and press(edit state, key))
 
+  // Time stands still while the player can't see the game.
+  ui.with_size((columns, rows) => {
+    if columns < min_columns or rows < min_rows {
+      return ui.text("This needs a window of {min_columns} by {min_rows}. Q quits.")
+    }
+
+    if ui.every("tick", tick) { state.tick() }
+    draw(state)
+  })
+}
+
+fn draw(state: App) {
+  gauges.header(state.game)
+  ui.row(height: :fill, () => {
+    ui.column(width: :fill, () => {
+      ui.label(state.speaking() else "")
+      ui.spacer()
+      gauges.lean_gauge(state.game.bike)
+    })
+
+    gauges.panel(state.game)
+  })
+
   advice = state.advice()
-  ui.label("You Can Let Go Now")
-  ui.label(state.speaking() else "")
-  ui.label(advice.text, style: Style { color: color_of(advice.tone) })
+  ui.label(" {advice.text}", style: Style { color: color_of(advice.tone), bold: true })
+  key_line(state.game.phase)
+}
+
+fn keys_in(phase: Phase) -> List<(Str, Str)> {
+  match phase {
+    :standing => [("Space", "push off"), ("L", "skip to the last ride")]
+    :riding => [("Space", "grab"), ("X", "let go"), ("←→", "nudge"), ("↑↓", "pace")]
+    :dusk => [("L", "start the last ride")]
+    :fallen(_) | :last_ride | :over => []
+  }
+}
+
+fn key_line(phase: Phase) {
+  var runs = List<Run>()
+  for (key, meaning) in keys_in(phase) + [("P", "pause"), ("Q", "quit")] {
+    runs.push(Run { text: " {key}" })
+    runs.push(Run { text: " {meaning} ", style: Style { dim: true } })
+  }
+
+  ui.styled_text(runs, wraps: false)
 }
 
 // Returns whether the key means anything.

@@ -47,3 +47,32 @@ test "P pauses and resumes" {
   _ = player.play("p", 5)
   expect player.state.game.ticks == 5
 }
+
+test "the smallest window shows every reading in full" {
+  var player = Player.new((min_columns, min_rows))
+  screen = player.play(" ", 20)
+  for reading in [
+    "2:02 pm", "Longest 0.0 s", "▲▲·· jog", "0.4 m, held", "then bends left", "Q quit",
+  ] {
+    expect screen.contains(reading)
+  }
+
+  expect not screen.contains("…")
+}
+
+test "time stands still in a window that's too small" {
+  var player = Player.new((min_columns - 1, min_rows))
+  expect player.play("", 5).contains("needs a window") and player.state.game.ticks == 0
+  player.session.resize((80, 24))
+  _ = player.play("", 5)
+  expect player.state.game.ticks == 5
+}
+
+test "the skill grid shows a lesson under its own lean and speed" {
+  var player = Player.new()
+  _ = player.play(" ", 20)
+  _ = player.play("x", 1)
+  screen = player.play(left, 32)
+  expect screen.contains("Robin saved a slight left lean at a steady speed!")
+  expect screen.contains("steady    ·   5  34   ·   ·   ·")
+}
