@@ -9,6 +9,7 @@ const ticks_between_chatter = 6 * ticks_per_second
 
 pub type App {
   pub readonly game: Game,
+  pub readonly has_color: Bool,
   pub is_paused: Bool = false,
   news: Advice? = none,
   news_age: Size = 0,
@@ -16,7 +17,7 @@ pub type App {
   speech_age: Size = ticks_between_chatter,
 }
 
-pub fn App.new(seed: Int) -> App { App { game: Game.new(seed) } }
+pub fn App.new(seed: Int, has_color: Bool = true) -> App { App { game: Game.new(seed), has_color } }
 
 pub fn App.act(edit self, action: Action) {
   if @is_paused { return }

@@ -34,7 +34,10 @@ fn run_on_screen(edit state: App) -> ui.Ending {
 
 fn main() -> u8 {
   options = cli.read<Options>("letgo") catch e { return cli.report(e) }
-  var state = App.new(options.seed else Random.below(1_000_000))
+
+  // Sixteen colors are too few for the park, so those terminals get silhouettes too.
+  has_color = terminal.palette(:output) is :ansi256 | :true_color
+  var state = App.new(options.seed else Random.below(1_000_000), has_color)
   ending = run_on_screen(edit state) catch e {
     return io.report(1, "letgo: can't use the terminal: {e}")
   }

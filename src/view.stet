@@ -6,6 +6,7 @@ import ./bike { ticks_per_second }
 import ./game { Action, Phase }
 import ./gauges
 import ./remarks { Tone }
+import ./scene
 
 const tick = 1s / ticks_per_second
 const min_columns = 72
@@ -49,8 +50,7 @@ fn draw(state: App) {
   gauges.header(state.game)
   ui.row(height: :fill, () => {
     ui.column(width: :fill, () => {
-      ui.label(state.speaking() else "")
-      ui.spacer()
+      ui.canvas((edit frame) => scene.draw(edit frame, state))
       gauges.lean_gauge(state.game.bike)
     })
 
