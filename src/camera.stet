@@ -6,7 +6,7 @@ const eye_height = 1.15
 const stretch_meters = F64(stretch_length) / 1000.0
 
 // Nothing is drawn further ahead than this many whole stretches.
-const stretches_in_view = 2
+pub const stretches_in_view = 2
 pub const view_distance = F64(stretches_in_view) * stretch_meters
 
 pub data Camera {

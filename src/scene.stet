@@ -5,6 +5,7 @@ import ./app { App }
 import ./camera { Camera, Limb, Stance, ball, limb }
 import ./game { Game, afternoon_ticks }
 import ./picture { Picture, Point, rgb }
+import ./scenery
 
 const skin: u32 = 0xf0b98d
 const seat = (0.0, 0.55)
@@ -20,6 +21,8 @@ pub fn draw(edit frame: Frame, state: App) {
   }
 
   lens = Camera.new(canvas, position - camera_gap(ride), evening)
+
+  if state.has_color { scenery.draw(edit canvas, lens) }
 
   // A fallen bicycle has slid a little way, which keeps the child in the picture.
   side = F64(ride.bike.lean.sign())
