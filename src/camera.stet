@@ -22,7 +22,7 @@ pub data Camera {
 
 pub fn Camera.new(canvas: Picture, position: F64, evening: F64) -> Camera {
   (width, height) = (F64(canvas.width), F64(canvas.height))
-  center = Point { x: width / 2.0, y: height * 0.32 }
+  center = Point { x: width / 2.0, y: height * 0.3 }
   Camera { position, center, focal_length: height * 1.1, evening }
 }
 

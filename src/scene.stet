@@ -42,7 +42,7 @@ pub fn draw(edit frame: Frame, state: App) {
 fn camera_gap(ride: Game) -> F64 {
   if not ride.is_practicing() { return 2.4 }
   gap = F64(ride.parent.gap) / 1000.0
-  1.55 + 3.0 * gap / (gap + 2.2)
+  1.7 + 3.0 * gap / (gap + 2.2)
 }
 
 fn rider(ride: Game, position: F64) -> List<Limb> {
