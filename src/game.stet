@@ -27,7 +27,14 @@ pub type Phase =
   | last_ride
   | over
 
-pub type Action = grab | let_go | nudge(Side) | speed_up | slow_down | move_on
+pub type Action =
+  | grab
+  | let_go
+  | nudge(Side)
+  | speed_up
+  | slow_down
+  | end_practice
+  | start_last_ride
 
 // Something that happened, for the screen to remark on.
 pub type Event = jolted | recovered(Situation) | steadied | fell | out_of_reach
@@ -64,7 +71,6 @@ pub fn Game.is_practicing(self) -> Bool { @phase is :standing | :riding | :falle
 
 pub fn Game.has_made_it(self) -> Bool { @phase is :over and not @bike.has_fallen() }
 
-// `move_on` ends practice early from a standstill, and starts the last ride at dusk.
 pub fn Game.act(edit self, action: Action) -> Event? {
   // A key never teaches by itself, turns the clock back or hides a touch from the next tick.
   claim @child == old @child and @wobble == old @wobble and @ticks == old @ticks
@@ -92,9 +98,10 @@ pub fn Game.act(edit self, action: Action) -> Event? {
 
   match @phase {
     :standing if action is :grab => @push_off()
-    :standing if action is :move_on => @end_practice()
+    :standing if action is :end_practice => @end_practice()
     :riding => return @act_while_riding(action)
-    :dusk if action is :move_on => (@phase, @bike) = (:last_ride, Bike { speed: kick_off_speed })
+    :dusk if action is :start_last_ride =>
+      (@phase, @bike) = (:last_ride, Bike { speed: kick_off_speed })
     :standing | :fallen(_) | :dusk | :last_ride | :over => {}
   }
 
@@ -123,7 +130,7 @@ fn Game.act_while_riding(edit self, action: Action) -> Event? {
     :let_go => @parent.let_go()
     :speed_up => @parent.speed_up()
     :slow_down => @parent.slow_down()
-    :move_on => {}
+    :end_practice | :start_last_ride => {}
   }
 
   none

@@ -99,7 +99,8 @@ test "the parent can bring the bicycle to a stop, which doesn't count as riding 
 
 fn at_last_ride(seed: Int) -> Game {
   var game = Game.new(seed)
-  for _ in 0..2 { _ = game.act(:move_on) }
+  _ = game.act(:end_practice)
+  _ = game.act(:start_last_ride)
   game
 }
 
@@ -116,14 +117,14 @@ test "a solo that dusk cuts short isn't added to the last ride" {
   var game = released_at(0)
   game.ticks = afternoon_ticks - 3
   _ = game.run(3)
-  _ = game.act(:move_on)
+  _ = game.act(:start_last_ride)
   _ = game.tick()
   expect game.solo.current == 1 and game.solo.longest == 3
 }
 
 test "the last ride can't be called in the middle of a ride" {
   var game = released_at(0)
-  _ = game.act(:move_on)
+  _ = game.act(each(Action.end_practice, Action.start_last_ride))
   expect game.phase is :riding
 }
 

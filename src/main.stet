@@ -38,6 +38,7 @@ fn main() -> u8 {
   // Sixteen colors are too few for the park, so those terminals get silhouettes too.
   has_color = terminal.palette(:output) is :ansi256 | :true_color
   var state = App.new(options.seed else Random.below(1_000_000), has_color)
+  state.is_paused = true  // The afternoon waits until the instructions have been read.
   ending = run_on_screen(edit state) catch e {
     return io.report(1, "letgo: can't use the terminal: {e}")
   }

@@ -27,7 +27,7 @@ test "q quits, and the terminal is put back" {
   run_as_written()
   Stdin.after(2s, "q")
   expect main() == 0 and Terminal.mode is :normal
-  expect has_shown("You Can Let Go Now")
+  expect has_shown("Press Enter to play.")
 }
 
 test "Ctrl-C isn't a success" {

@@ -52,7 +52,7 @@ fn play(style: Style, seed: Int) -> Game {
     _ = state.tick()
   }
 
-  _ = state.act(:move_on)
+  _ = state.act(:start_last_ride)
   while state.phase is :last_ride { _ = state.tick() }
   state
 }

@@ -3,6 +3,7 @@ import extra/term_ui as ui
 import extra/tui { Color, Key, Run, Style }
 import ./app { App }
 import ./bike { ticks_per_second }
+import ./cards
 import ./game { Action, Phase }
 import ./gauges
 import ./remarks { Tone }
@@ -21,7 +22,8 @@ table action_for(key: Key) -> Action? {
   :right                   => :nudge(:right)
   :up                      => :speed_up
   :down                    => :slow_down
-  :char('l') or :char('L') => :move_on
+  :char('l') or :char('L') => :end_practice
+  :enter                   => :start_last_ride
   else                     => none
 }
 
@@ -60,20 +62,21 @@ fn draw(state: App) {
   advice = state.advice()
   ui.label(" {advice.text}", style: Style { color: color_of(advice.tone), bold: true })
   key_line(state.game.phase)
+  if state.is_paused { cards.instructions() } else if state.game.phase is :dusk { cards.dusk() }
 }
 
 fn keys_in(phase: Phase) -> List<(Str, Str)> {
   match phase {
     :standing => [("Space", "push off"), ("L", "skip to the last ride")]
     :riding => [("Space", "grab"), ("X", "let go"), ("←→", "nudge"), ("↑↓", "pace")]
-    :dusk => [("L", "start the last ride")]
+    :dusk => [("Enter", "start the last ride")]
     :fallen(_) | :last_ride | :over => []
   }
 }
 
 fn key_line(phase: Phase) {
   var runs = List<Run>()
-  for (key, meaning) in keys_in(phase) + [("P", "pause"), ("Q", "quit")] {
+  for (key, meaning) in keys_in(phase) + [("P", "pause, help"), ("Q", "quit")] {
     runs.push(Run { text: " {key}" })
     runs.push(Run { text: " {meaning} ", style: Style { dim: true } })
   }
@@ -86,6 +89,7 @@ fn press(edit state: App, key: Key) -> Bool {
   match key {
     :char('q') | :char('Q') => ui.quit()
     :char('p') | :char('P') => state.is_paused = not state.is_paused
+    :enter if state.is_paused => state.is_paused = false
     else => state.act(action_for(key) else return false)
   }
 

@@ -76,3 +76,16 @@ test "the skill grid shows a lesson under its own lean and speed" {
   expect screen.contains("Robin saved a slight left lean at a steady speed!")
   expect screen.contains("steady    ·   5  34   ·   ·   ·")
 }
+
+test "a pause shows all of the instructions, even in the smallest window, and Enter ends it" {
+  var player = Player.new((min_columns, min_rows))
+  screen = player.play("p")
+  expect screen.contains("Press Enter to play.") and not screen.contains("…")
+  expect not player.play("\r").contains("Press Enter")
+}
+
+test "the last ride waits for Enter, whatever else is still being pressed" {
+  var player = Player.new()
+  expect player.play("lll x{left}{up}", 5).contains("One last ride")
+  expect player.play("\r", 5).contains("Hands in your pockets")
+}

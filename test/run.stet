@@ -29,7 +29,10 @@ fn main() {
   :started(child) = exec.start(program, options) else panic("it didn't start")
   terminal = Exec.stream(child, :input) else panic("it has no terminal")
   var screen = tui.Pane.new(80, 24, 0)
-  wait_for(terminal, edit screen, "You Can Let Go Now")
+  wait_for(terminal, edit screen, "Press Enter to play.")
+  terminal.add("\r ".bytes)
+  wait_for(terminal, edit screen, "0.4 m, held")
+  wait_for(terminal, edit screen, "2:01 pm")
   terminal.add("q".bytes)
 
   // Read to the end, since it can't end while the terminal's buffer is full.
