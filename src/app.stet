@@ -11,13 +11,23 @@ pub type App {
   pub readonly game: Game,
   pub readonly has_color: Bool,
   pub is_paused: Bool = false,
+  // How long ago the last ride ended.
+  pub readonly ticks_since_end: Size = 0,
+  seed: Int,
   news: Advice? = none,
   news_age: Size = 0,
   speech: Text? = none,
   speech_age: Size = ticks_between_chatter,
 }
 
-pub fn App.new(seed: Int, has_color: Bool = true) -> App { App { game: Game.new(seed), has_color } }
+pub fn App.new(seed: Int, has_color: Bool = true) -> App {
+  App { game: Game.new(seed), has_color, seed }
+}
+
+// Starts the next afternoon, if this one is over.
+pub fn App.play_again(edit self) {
+  if @game.phase is :over { self = App.new(@seed +% 1, @has_color) }
+}
 
 pub fn App.act(edit self, action: Action) {
   if @is_paused { return }
@@ -28,8 +38,17 @@ pub fn App.tick(edit self) {
   if @is_paused { return }
   @news_age += 1
   @speech_age += 1
-  if @game.tick() is some(event) { @remark_on(event) }
-  if @speech_age >= ticks_between_chatter and remarks.chatter(@game) is some(line) { @say(line) }
+  if @game.phase is :over {
+    @ticks_since_end += 1
+  } else if @game.tick() is some(event) {
+    @remark_on(event)
+  }
+
+  // The child's last words stay on the screen.
+  is_parting = @ticks_since_end >= speech_ticks
+  if (is_parting or @speech_age >= ticks_between_chatter) and remarks.chatter(@game) is some(line) {
+    @say(line)
+  }
 }
 
 fn App.remark_on(edit self, event: Event) {
@@ -41,7 +60,7 @@ fn App.remark_on(edit self, event: Event) {
 fn App.say(edit self, line: Str) { (@speech, @speech_age) = (line, 0) }
 
 pub fn App.advice(self) -> Advice {
-  if @news is some(news) and @news_age < advice_ticks { return news }
+  if @news is some(news) and @news_age < advice_ticks and @game.phase is not :over { return news }
   remarks.standing_advice(@game)
 }
 

@@ -64,7 +64,7 @@ pub fn panel(state: Game) {
     ui.label("")
     if state.is_practicing() { parent_readings(state) } else { lap_reading(state) }
     ui.label("")
-    path_ahead(state.bike.distance)
+    if state.phase is :over { totals(state) } else { path_ahead(state.bike.distance) }
   })
 }
 
@@ -136,6 +136,12 @@ fn lap_reading(state: Game) {
   ridden = min(state.bike.distance, lap_length)
   ui.label("Once around to the ice cream", style: bold)
   meter("{ridden / 1000} of {lap_length / 1000} m", ridden, lap_length, :cyan)
+}
+
+fn totals(state: Game) {
+  ui.label("Longest solo {seconds(state.solo.longest)}", style: bold)
+  ui.label("Saved alone  {state.recoveries.with_noun("wobble", "wobbles")}")
+  ui.label("Falls        {state.falls}")
 }
 
 fn path_ahead(distance: Size) {

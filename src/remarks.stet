@@ -6,7 +6,14 @@ import ./skills { Situation }
 pub type Tone = plain | good | warning
 pub data Advice { text: Text, tone: Tone = :plain }
 
-pub fn describe(situation: Situation) -> Text {
+// Levels of confidence and of reliance, and counts for a whole afternoon.
+const timid = 300
+const bold = 750
+const clingy = 300
+const many_falls = 5
+const few_recoveries = 15
+
+fn describe(situation: Situation) -> Text {
   "a {situation.depth} {situation.side} lean at a {situation.tempo} speed"
 }
 
@@ -30,8 +37,32 @@ pub fn standing_advice(state: Game) -> Advice {
       tone: :warning,
     }
     :last_ride => Advice { text: "Hands in your pockets. It's all up to Robin now." }
-    :dusk | :over => Advice { text: "" }
+    :dusk => Advice { text: "" }
+    :over => verdict(state)
   }
+}
+
+// Says how the last ride went, and after a fall, what's most likely to blame.
+fn verdict(state: Game) -> Advice {
+  if state.has_made_it() {
+    return Advice {
+      text: "Robin can ride a bicycle. You stand and get your breath back.",
+      tone: :good,
+    }
+  }
+
+  fall = Situation.at(state.bike.lean, state.bike.speed)
+  reason = if state.child.reliance > clingy {
+    "Robin leaned on a hand that wasn't there."
+  } else if state.falls > many_falls and state.child.confidence < timid {
+    "Too many falls left Robin stiff with fear."
+  } else if state.recoveries < few_recoveries {
+    "Robin needed more wobbles to save alone."
+  } else {
+    "Robin needed more big {fall.side} leans at a {fall.tempo} speed."
+  }
+
+  Advice { text: "Not today. {reason}", tone: :warning }
 }
 
 fn riding_advice(state: Game) -> Advice {
@@ -49,9 +80,6 @@ fn riding_advice(state: Game) -> Advice {
     Advice { text: "Robin is riding. Stay close." }
   }
 }
-
-const timid = 300
-const bold = 750
 
 const startled_lines = ["Whoa!", "Uh-oh!", "Wobbly!", "Aaah!", "Eek!"]
 const proud_lines = ["I did it!", "Did you see that?", "That was me!", "I fixed it!"]
@@ -77,7 +105,7 @@ pub fn chatter(state: Game) -> Str? {
   match state.phase {
     :standing if confidence < timid => "Can we go home?"
     :standing => if state.bike.distance == 0 { "Promise you won't let go?" } else { "Again!" }
-    :riding if state.child.reliance > 300 => "Never ever let go, okay?"
+    :riding if state.child.reliance > clingy => "Never ever let go, okay?"
     :riding if confidence < timid => "Not so fast!"
     :riding if confidence >= bold and (is_long_solo or state.parent.is_holding) =>
       "You can let go now!"
@@ -88,6 +116,7 @@ pub fn chatter(state: Game) -> Str? {
       "Are you still holding on?"
     }
     :last_ride => if is_long_solo { "Look at me! Look at me!" } else { "Are you watching?" }
-    :fallen(_) | :dusk | :over => none
+    :over => if state.has_made_it() { "You can let go now." } else { "Same time tomorrow?" }
+    :fallen(_) | :dusk => none
   }
 }

@@ -13,23 +13,32 @@ const seat = (0.0, 0.55)
 pub fn draw(edit frame: Frame, state: App) {
   ride = state.game
   var canvas = Picture.new(frame.columns, frame.rows, state.has_color)
-  position = F64(ride.bike.distance) / 1000.0
+  watched_from = F64(ride.bike.distance) / 1000.0 - camera_gap(ride)
   evening = if ride.is_practicing() {
     (F64(ride.ticks) / F64(afternoon_ticks)).powi(2)
   } else {
     1.0
   }
 
-  lens = Camera.new(canvas, position - camera_gap(ride), evening)
-
+  lens = Camera.new(canvas, watched_from, evening)
   if state.has_color { scenery.draw(edit canvas, lens) }
+
+  // A child who has made it rides on toward the sunset, and the camera stays behind.
+  ridden_on = if ride.has_made_it() {
+    min(state.ticks_since_end * ride.bike.speed, 20_000)
+  } else {
+    0
+  }
+
+  position = F64(ride.bike.distance + ridden_on) / 1000.0
 
   // A fallen bicycle has slid a little way, which keeps the child in the picture.
   side = F64(ride.bike.lean.sign())
   stance = if ride.bike.has_fallen() {
     Stance { position, across: -0.4 * side, tilt: 1.4 * side }
   } else {
-    Stance { position, tilt: (F64(ride.bike.lean) / 100.0).to_radians() }
+    straightening = 1.0 + F64(ridden_on) / 500.0
+    Stance { position, tilt: (F64(ride.bike.lean) / 100.0 / straightening).to_radians() }
   }
 
   lens.draw(edit canvas, stance, rider(ride, position))

@@ -1,6 +1,7 @@
 // Simulated parents play whole afternoons, to check that the game rewards what it's about.
 import ./game { Action, Game }
 import ./parent { Pace }
+import ./remarks
 
 // Each style grabs the seat at a different lean, in hundredths of a degree.
 table Style | grabs_at: Int {
@@ -83,3 +84,12 @@ test "a parent who never lets go never drops the child, who then leans on the ha
   state = play(:clinging, 1)
   expect state.falls == 1 and state.child.reliance > 900  // The one fall is on the last ride.
 }
+
+test "the verdict names what went wrong, or that nothing did" {
+  expect verdict_on(:clinging) == "Not today. Robin leaned on a hand that wasn't there."
+  expect verdict_on(:anxious) == "Not today. Robin needed more wobbles to save alone."
+  expect verdict_on(:careless) == "Not today. Too many falls left Robin stiff with fear."
+  expect verdict_on(:attentive).starts_with("Robin can ride a bicycle.")
+}
+
+fn verdict_on(style: Style) -> Text { remarks.standing_advice(play(style, 1)).text }

@@ -70,7 +70,8 @@ fn keys_in(phase: Phase) -> List<(Str, Str)> {
     :standing => [("Space", "push off"), ("L", "skip to the last ride")]
     :riding => [("Space", "grab"), ("X", "let go"), ("←→", "nudge"), ("↑↓", "pace")]
     :dusk => [("Enter", "start the last ride")]
-    :fallen(_) | :last_ride | :over => []
+    :over => [("R", "another afternoon")]
+    :fallen(_) | :last_ride => []
   }
 }
 
@@ -89,6 +90,7 @@ fn press(edit state: App, key: Key) -> Bool {
   match key {
     :char('q') | :char('Q') => ui.quit()
     :char('p') | :char('P') => state.is_paused = not state.is_paused
+    :char('r') | :char('R') => state.play_again()
     :enter if state.is_paused => state.is_paused = false
     else => state.act(action_for(key) else return false)
   }

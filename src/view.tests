@@ -89,3 +89,19 @@ test "the last ride waits for Enter, whatever else is still being pressed" {
   expect player.play("lll x{left}{up}", 5).contains("One last ride")
   expect player.play("\r", 5).contains("Hands in your pockets")
 }
+
+test "the ending gives a verdict and the totals, and only then does R start again" {
+  var player = Player.new((min_columns, min_rows))
+  expect player.play("l\rr").contains("Hands in your pockets")
+  screen = player.play("", 200)
+  expect screen.contains("Not today. Robin needed more wobbles to save alone.")
+  expect screen.contains("Falls        1") and screen.contains("Same time tomorrow?")
+  expect player.play("r").contains("2:00 pm") and player.state.game.falls == 0
+}
+
+test "any keys can be pressed in a window of any size" (columns: u8, rows: u8, choices: List<u8>) {
+  keys = [" ", "x", left, right, up, down, "l", "\r", "p", "r"]
+  var player = Player.new((Int(columns) / 2, Int(rows) / 6))
+  for choice in choices { _ = player.play(keys[choice % keys.size], 1) }
+  expect not player.session.has_quit()
+}
