@@ -267,8 +267,7 @@ fn Game.ride(edit self) -> Event? {
     @bike.approach_speed(@parent.pace.speed, pushing_step)
     @bike.advance_held()
   } else {
-    if @nudge is some(side) { @bike.push(side.sign * nudge_roll) }
-    if coast(edit @bike, @child, edit @rng) { event = :jolted }
+    if coast(edit @bike, @child, @nudge, edit @rng) { event = :jolted }
   }
 
   (@nudge, @is_touched) = (none, @parent.is_holding)
@@ -301,13 +300,14 @@ fn Game.ride(edit self) -> Event? {
   event
 }
 
-// Moves a bicycle that only the child is steering, and returns whether it was jolted.
-fn coast(edit bicycle: Bike, rider: Child, edit rng: Rng) -> Bool {
+// Moves a bicycle that nobody is holding, and returns whether it was jolted.
+fn coast(edit bicycle: Bike, rider: Child, nudge: Side?, edit rng: Rng) -> Bool {
   stretch = Stretch.at(bicycle.distance)
   jolt = if is_upright(bicycle.lean) { stretch.jolt(edit rng) } else { none }
 
   // A jolt replaces the roll, so that two in a row can't add up to one that nobody could catch.
   if jolt is some(roll) { bicycle.roll = roll }
+  if nudge is some(side) { bicycle.push(side.sign * nudge_roll) }
   bicycle.push(rider.sag())
   bicycle.approach_speed(rider.cruising_speed() + stretch.slope, pedaling_step)
   bicycle.advance(rider.strength(Situation.at(bicycle.lean, bicycle.speed)))

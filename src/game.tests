@@ -156,3 +156,12 @@ test "a child who has mastered everything rides the whole lap" {
   _ = game.run(1000)
   expect game.has_made_it() and game.solo.longest > 400
 }
+
+test "a nudge counts even on the tick of a jolt" {
+  var left_alone = released_at(0), nudged = released_at(0)
+  seed = each(0..60)
+  (left_alone.rng, nudged.rng) = (random.new(seed), random.new(seed))
+  _ = nudged.act(:nudge(:right))
+  expect nudged.tick() == left_alone.tick()
+  expect nudged.bike.lean > left_alone.bike.lean
+}
