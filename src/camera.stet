@@ -21,9 +21,10 @@ pub data Camera {
 }
 
 pub fn Camera.new(canvas: Picture, position: F64, evening: F64) -> Camera {
-  (width, height) = (F64(canvas.width), F64(canvas.height))
-  center = Point { x: width / 2.0, y: height * 0.3 }
-  Camera { position, center, focal_length: height * 1.1, evening }
+  // A tall, narrow window gets more sky, so that a leaning child still fits across it.
+  size = min(F64(canvas.height), 1.1 * F64(canvas.width))
+  center = Point { x: F64(canvas.width) / 2.0, y: F64(canvas.height) - 0.7 * size }
+  Camera { position, center, focal_length: 1.1 * size, evening }
 }
 
 pub fn stretch_at(position: F64) -> Stretch {

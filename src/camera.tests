@@ -19,3 +19,9 @@ test "the view doesn't jump when the camera enters a new stretch" {
   after = camera_at(edge + 0.0001).project(edge + 40.0, 0.0)
   expect before.x.is_near(after.x, 0.01) and before.y.is_near(after.y, 0.01)
 }
+
+test "a child who's about to fall is still in a tall, narrow picture" {
+  lens = Camera.new(Picture.new(39, 80, true), 0.0, 0.0)
+  helmet = lens.locate(Stance { position: 2.1, tilt: 0.6 }, (0.0, 1.2))
+  expect 0.0 < helmet.x < 39.0 and 0.0 < helmet.y < 160.0
+}

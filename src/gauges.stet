@@ -93,7 +93,8 @@ fn skill_grid(state: Game) {
       for step in 0..Depth.all.size {
         depth = Depth.all[if side is :left { Depth.all.size - 1 - step } else { step }]
         situation = Situation { side, depth, tempo }
-        is_present = situation == present and state.wobble.is_under_way()
+        is_present =
+          situation == present and state.wobble.is_under_way() and not state.has_made_it()
         runs.push(skill_cell(state.child.skills.at(situation), is_present))
       }
     }

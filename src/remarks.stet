@@ -1,6 +1,7 @@
 // The words of the afternoon: advice for the player, and what the child calls out.
 import ./bike { ticks_per_second }
 import ./game { Event, Game }
+import ./parent { full_breath }
 import ./skills { Situation }
 
 pub type Tone = plain | good | warning
@@ -30,7 +31,10 @@ pub fn advice_after(event: Event) -> Advice? {
 // Advice for when nothing has just happened.
 pub fn standing_advice(state: Game) -> Advice {
   match state.phase {
-    :standing => Advice { text: "Getting your breath back. Press Space to push off." }
+    :standing if state.parent.breath < full_breath => Advice {
+      text: "You're getting your breath back. Press Space to push off.",
+    }
+    :standing => Advice { text: "Press Space to take the seat and push off." }
     :riding => riding_advice(state)
     :fallen(_) => Advice {
       text: "A fall, and Robin's confidence has taken a knock.",

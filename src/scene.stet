@@ -42,7 +42,10 @@ pub fn draw(edit frame: Frame, state: App) {
   }
 
   lens.draw(edit canvas, stance, rider(ride, position))
-  if ride.phase is :standing | :riding { draw_arm(edit canvas, lens.locate(stance, seat), ride) }
+  if ride.phase is :standing | :riding {
+    draw_arm(edit canvas, lens, lens.locate(stance, seat), ride)
+  }
+
   canvas.show_on(edit frame)
   if state.speaking() is some(line) { draw_speech(edit frame, line) }
 }
@@ -88,15 +91,15 @@ fn rider(ride: Game, position: F64) -> List<Limb> {
 }
 
 // The hand is on the seat, hovers beside it, or hangs back out of reach.
-fn draw_arm(edit canvas: Picture, target: Point, ride: Game) {
-  height = F64(canvas.height)
-  shoulder = Point { x: F64(canvas.width) / 2.0 + 0.55 * height, y: 1.15 * height }
+fn draw_arm(edit canvas: Picture, lens: Camera, target: Point, ride: Game) {
+  size = lens.focal_length
+  shoulder = Point { x: lens.center.x + 0.5 * size, y: F64(canvas.height) + 0.14 * size }
   extension = if ride.is_touched { 0.96 } else if ride.parent.can_reach() { 0.62 } else { 0.36 }
   hand = between(shoulder, target, extension)
   cuff = between(shoulder, target, extension - 0.16)
-  canvas.stroke(cuff, hand, 0.035 * height, rgb(skin))
-  canvas.stroke(hand, hand, 0.05 * height, rgb(skin))
-  canvas.stroke(shoulder, cuff, 0.055 * height, rgb(0x6a3c8c))
+  canvas.stroke(cuff, hand, 0.032 * size, rgb(skin))
+  canvas.stroke(hand, hand, 0.045 * size, rgb(skin))
+  canvas.stroke(shoulder, cuff, 0.05 * size, rgb(0x6a3c8c))
 }
 
 fn between(from: Point, to: Point, share: F64) -> Point {

@@ -2,7 +2,7 @@
 import extra/term_ui as ui
 import extra/tui { Color, Key, Run, Style }
 import ./app { App }
-import ./bike { ticks_per_second }
+import ./bike { Bike, ticks_per_second }
 import ./cards
 import ./game { Action, Phase }
 import ./gauges
@@ -53,7 +53,7 @@ fn draw(state: App) {
   ui.row(height: :fill, () => {
     ui.column(width: :fill, () => {
       ui.canvas((edit frame) => scene.draw(edit frame, state))
-      gauges.lean_gauge(state.game.bike)
+      gauges.lean_gauge(if state.game.has_made_it() { Bike {} } else { state.game.bike })
     })
 
     gauges.panel(state.game)
