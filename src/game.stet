@@ -75,9 +75,11 @@ pub fn Game.act(edit self, action: Action) -> Event? {
   // A key never teaches by itself, turns the clock back or hides a touch from the next tick.
   claim @child == old @child and @wobble == old @wobble and @ticks == old @ticks
   claim @solo.longest == old @solo.longest
+  claim action is :end_practice or identical(@solo, old @solo)
   claim if old @is_touched { @is_touched }
   claim if @is_practicing() { (old self).is_practicing() }
-  claim if old @phase is :riding { @bike == old @bike and identical(@solo, old @solo) }
+  claim if old @phase is :riding { @bike == old @bike and @parent.gap == old @parent.gap }
+  claim @parent.breath == old @parent.breath
 
   // **Arm's reach.** Within it a grab or a nudge always works, and beyond it neither does anything.
   claim if old @phase is :riding and action is :grab | :nudge(_) {
@@ -90,7 +92,8 @@ pub fn Game.act(edit self, action: Action) -> Event? {
     }
   }
 
-  // Nothing else counts as a touch.
+  // Nothing else counts as a touch, and the parent can always let go.
+  claim if action is :let_go { not @parent.is_holding }
   claim if action is not :grab | :nudge(_) { @is_touched == old @is_touched }
 
   // **Hands off.** No key changes anything in the last ride, or after it.
@@ -180,6 +183,9 @@ pub fn Game.tick(edit self) -> Event? {
       + [is_moving and not old @is_touched and result is not :fell]
       + if goes_on { [] } else { [false] }
 
+  // A touch counts for one tick, unless the hand stays.
+  claim @is_touched == @parent.is_holding and (old @parent.is_holding or not @parent.is_holding)
+
   // **Falls cost confidence,** and a child who's being held never falls.
   claim if is_moving and goes_on { (result is :fell) == @bike.has_fallen() }
   claim if result is :fell {
@@ -194,6 +200,11 @@ pub fn Game.tick(edit self) -> Event? {
   }
 
   claim if not old @is_touched { @child.reliance <= old @child.reliance }
+
+  // **Limited breath.** Riding at anything faster than a walk uses some up.
+  claim if is_moving and old @parent.pace is :jog | :run | :sprint {
+    @parent.breath < old @parent.breath
+  }
 
   // **One afternoon.** Practice always uses up time, and never resumes once it's over.
   claim if (old self).is_practicing() { @ticks == old @ticks + 1 } else { not @is_practicing() }
