@@ -195,6 +195,10 @@ pub fn Game.tick(edit self) -> Event? {
   claim if old @parent.is_holding { result is not :fell }
 
   // **Constant holding** teaches reliance, and nothing but a touch does.
+  claim if old @parent.is_holding {
+    @child.held_ticks > old @child.held_ticks or @child.held_ticks >= grace_ticks
+  }
+
   claim if old @parent.is_holding and old @child.held_ticks >= grace_ticks {
     @child.reliance > old @child.reliance or @child.reliance == full
   }
