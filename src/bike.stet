@@ -10,7 +10,7 @@ pub const falling_lean = 3400
 pub type Lean = Int where -falling_lean <= it <= falling_lean
 
 // How much the lean changes in a tick.
-const max_roll = 500
+pub const max_roll = 500
 pub type Roll = Int where -max_roll <= it <= max_roll
 
 // In centimeters a second, which is also millimeters a tick.
@@ -52,6 +52,20 @@ pub fn Bike.advance(edit self, strength: Strength) {
 
   @lean = (@lean + @roll).clamp(-falling_lean, falling_lean)
   @distance += @speed
+}
+
+// More strength is never a handicap. It leaves a tipping bicycle less far over, unless even the
+// weaker rider can stop the roll, or both of them fall.
+pub fn is_strength_a_help(start: Bike, weaker: Strength, stronger: Strength) -> Bool {
+  require weaker < stronger and not is_upright(start.lean) and start.lean * start.roll >= 0
+  claim result
+
+  var weak = copy start, strong = copy start
+  weak.advance(weaker)
+  strong.advance(stronger)
+  strong.lean.abs() < weak.lean.abs()
+    or (strong == weak and weak.roll.sign() != start.lean.sign())
+    or (strong.has_fallen() and weak.has_fallen())
 }
 
 // Moves on by a tick with a hand gripping the seat, which stops any fall at once.

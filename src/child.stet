@@ -33,15 +33,59 @@ table steering(depth: Depth) -> (Int, Int) {
 
 // A frightened child is stiff, and one who relies on the hand waits for it.
 pub fn Child.strength(self, situation: Situation) -> Strength {
+  @learned(situation) * @nerve_percent() * @effort_percent() / (mastered * 100 * 100)
+}
+
+fn Child.learned(self, situation: Situation) -> Int {
   (novice, expert) = steering(situation.depth)
-  learned = novice * mastered + (expert - novice) * @skills.at(situation)
-  nerve_percent = 88 + 20 * @confidence / full
-  effort_percent = 100 - 40 * @reliance / full
-  learned * nerve_percent * effort_percent / (mastered * 100 * 100)
+  novice * mastered + (expert - novice) * @skills.at(situation)
+}
+
+fn Child.nerve_percent(self) -> Int { 88 + 20 * @confidence / full }
+
+fn Child.effort_percent(self) -> Int { 100 - 40 * @reliance / full }
+
+// **Steered by what was learned.** Of two children, one who has as much skill in this situation, as
+// much confidence and no more reliance steers at least as hard, whatever else either has learned.
+pub proof fn only_this_skill_counts(better: Child, worse: Child, situation: Situation) {
+  require better.skills.at(situation) >= worse.skills.at(situation)
+  require better.confidence >= worse.confidence and better.reliance <= worse.reliance
+
+  claim better.strength(situation) >= worse.strength(situation)
+
+  // Each of the three makes a real difference.
+  claim if better.skills.at(situation) - worse.skills.at(situation) >= mastered / 3
+      or better.confidence - worse.confidence >= full / 2
+      or worse.reliance - better.reliance >= full / 2 {
+    better.strength(situation) > worse.strength(situation)
+  }
+
+  product_grows(
+    worse.learned(situation),
+    worse.nerve_percent(),
+    worse.effort_percent(),
+    better.learned(situation),
+    better.nerve_percent(),
+    better.effort_percent(),
+  )
+}
+
+// When three factors grow, their product gains at least what each would add by itself.
+proof fn product_grows(a: Int, b: Int, c: Int, new_a: Int, new_b: Int, new_c: Int) {
+  require 2000 <= a <= new_a and 88 <= b <= new_b and 60 <= c <= new_c
+
+  claim new_a * new_b * new_c - a * b * c
+    >= (new_a - a) * 88 * 60 + 2000 * (new_b - b) * 60 + 2000 * 88 * (new_c - c)
 }
 
 // The roll that the child adds in each tick by leaning right, to where the hand should be.
-pub fn Child.sag(self) -> Int { 8 * @reliance / full }
+pub fn Child.sag(self) -> Int {
+  claim result >= 0
+  claim if @reliance == 0 { result == 0 }
+  claim if @reliance >= full / 8 { result > 0 }
+
+  8 * @reliance / full
+}
 
 // How fast the child pedals on level ground.
 pub fn Child.cruising_speed(self) -> Speed { 215 + 60 * @confidence / full }

@@ -1,6 +1,6 @@
 // One afternoon in the park. Only `act` and `tick` change it, and neither knows about the screen.
 import random { Rng }
-import ./bike { Bike, Side, Speed, is_upright, ticks_per_second }
+import ./bike { Bike, Side, Speed, is_upright, max_roll, ticks_per_second }
 import ./child { Child, full, grace_ticks }
 import ./parent { Parent, arms_reach }
 import ./park { Stretch, lap_length }
@@ -141,6 +141,7 @@ fn Game.act_while_riding(edit self, action: Action) -> Event? {
 
 pub fn Game.tick(edit self) -> Event? {
   spec is_moving = (old @phase) is :riding | :last_ride
+  spec is_coasting = is_moving and not (old @parent).is_holding
   spec goes_on = (old @ticks) + 1 < afternoon_ticks or not (old self).is_practicing()
 
   // **Only without help.** The child learns only on coming back upright, from a wobble in which no
@@ -175,6 +176,20 @@ pub fn Game.tick(edit self) -> Event? {
         @child.skills.at(other) == (old @child).skills.at(other)
       }
     }
+  }
+
+  // **Steered by what was learned.** A bicycle that nobody holds is steered once a tick, with the
+  // child's strength for the lean and the speed that it has.
+  claim Bike.advance.calls.size == if is_coasting { 1 } else { 0 }
+  claim before Bike.advance(bicycle, strength) {
+    bicycle.lean == (old @bike).lean
+      and strength == (old @child).strength(Situation.at(bicycle.lean, bicycle.speed))
+  }
+
+  // **Leaning on the hand.** In a wobble, that steering is up against the nudge and the child's
+  // sag.
+  claim before Bike.advance(bicycle, _) {
+    is_upright(bicycle.lean) or bicycle.roll == pushed((old @bike).roll, old @nudge, old @child)
   }
 
   // **The longest solo** is worked out from a true record of the ticks. Dusk adds a break to it.
@@ -233,6 +248,16 @@ pub fn Game.tick(edit self) -> Event? {
 
 spec fn is_unaided(stumble: Wobble) -> Bool {
   stumble.samples.size > 0 and every sample in stumble.samples { not sample.is_touched }
+}
+
+spec fn pushed(roll: Int, nudge: Side?, rider: Child) -> Int {
+  nudged = roll + match nudge {
+    some(:left) => -nudge_roll
+    some(:right) => nudge_roll
+    none => 0
+  }
+
+  min(nudged.clamp(-max_roll, max_roll) + rider.sag(), max_roll)
 }
 
 fn Game.rest(edit self) {

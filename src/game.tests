@@ -165,3 +165,52 @@ test "a nudge counts even on the tick of a jolt" {
   expect nudged.tick() == left_alone.tick()
   expect nudged.bike.lean > left_alone.bike.lean
 }
+
+// Returns the lean a tick later, for a bicycle that's tipping too fast for anyone to stop at once.
+fn lean_after_tick(rider: Child, lean: Int, speed: Speed) -> Int {
+  var game = released_at(lean)
+  (game.child, game.bike.speed, game.bike.roll) = (rider, speed, 200 * lean.sign())
+  _ = game.tick()
+  game.bike.lean
+}
+
+// Falls take all of the confidence, so that two of these children differ only in skill.
+fn taught(lessons: [Situation]) -> Child {
+  var rider = Child.new()
+  for lesson in lessons { rider.recover_alone(lesson) }
+  while rider.confidence > 0 { rider.fall() }
+  rider
+}
+
+test "practice helps at its own lean and speed, less at the next ones, and nowhere else" {
+  leans = [900, 1900, 2900]
+  speeds = [120, 250, 400]
+  (side, depth, tempo) = (each(Side.all), each(0..3), each(0..3))
+  lesson = Situation { side, depth: skills.Depth.all[depth], tempo: skills.Tempo.all[tempo] }
+  (novice, pupil) = (taught([]), taught([lesson, lesson, lesson]))
+  for other_side in Side.all {
+    for other_depth, size in leans {
+      for other_tempo, speed in speeds {
+        lean = other_side.sign * size
+        saved =
+          lean_after_tick(novice, lean, speed).abs() - lean_after_tick(pupil, lean, speed).abs()
+        steps = (depth - other_depth).abs() + (tempo - other_tempo).abs()
+        if other_side != side or steps > 1 {
+          expect saved == 0
+        } else {
+          expect if steps == 0 { saved >= 10 } else { 0 < saved < 10 }
+        }
+      }
+    }
+  }
+}
+
+test "a child who was held for long goes further over to the right than to the left" {
+  var game = Game.new(1)
+  _ = game.act(:grab)
+  _ = game.run(30)
+  expect lean_after_tick(game.child, 1500, 250) == -lean_after_tick(game.child, -1500, 250)
+
+  _ = game.run(400)
+  expect lean_after_tick(game.child, 1500, 250) == -lean_after_tick(game.child, -1500, 250) + 16
+}
