@@ -32,9 +32,18 @@ pub data Bike {
   distance: Size = 0,
 }
 
-pub fn is_upright(lean: Lean) -> Bool { lean.abs() <= upright_lean }
+// The claims about learning and falling all rest on these two, so theirs spell the limits out.
+pub fn is_upright(lean: Lean) -> Bool {
+  claim result == (-400 <= lean <= 400)
 
-pub fn Bike.has_fallen(self) -> Bool { @lean.abs() == falling_lean }
+  lean.abs() <= upright_lean
+}
+
+pub fn Bike.has_fallen(self) -> Bool {
+  claim result == not (-3400 < @lean < 3400)
+
+  @lean.abs() == falling_lean
+}
 
 pub fn Bike.push(edit self, change: Roll) { @roll = (@roll + change).clamp(-max_roll, max_roll) }
 

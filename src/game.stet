@@ -75,6 +75,8 @@ pub fn Game.act(edit self, action: Action) -> Event? {
   // A key never teaches by itself, turns the clock back or hides a touch from the next tick.
   claim @child == old @child and @wobble == old @wobble and @ticks == old @ticks
   claim @solo.longest == old @solo.longest
+    and @recoveries == old @recoveries
+    and @falls == old @falls
   claim action is :end_practice or identical(@solo, old @solo)
   claim if old @is_touched { @is_touched }
   claim if @is_practicing() { (old self).is_practicing() }
@@ -162,9 +164,12 @@ pub fn Game.tick(edit self) -> Event? {
         + [Sample { lean: @bike.lean, speed: @bike.speed, is_touched: old @is_touched }]
   }
 
-  // **Only similar situations** to one that the child was really in.
+  // **Only similar situations** to the worst that the child was really in.
   claim if result is :recovered(lesson) {
-    any sample in old @wobble.samples { lesson == Situation.at(sample.lean, sample.speed) }
+    any worst in old @wobble.samples {
+      lesson == Situation.at(worst.lean, worst.speed)
+        and every sample in old @wobble.samples { sample.lean.abs() <= worst.lean.abs() }
+    }
   }
 
   claim if result is :recovered(lesson) {
@@ -197,6 +202,10 @@ pub fn Game.tick(edit self) -> Event? {
     == old @solo.history
       + [is_moving and not old @is_touched and result is not :fell]
       + if goes_on { [] } else { [false] }
+
+  // The totals count each recovery and each fall once.
+  claim @recoveries == old @recoveries + if result is :recovered(_) { 1 } else { 0 }
+  claim @falls == old @falls + if result is :fell { 1 } else { 0 }
 
   // A touch counts for one tick, unless the hand stays.
   claim @is_touched == @parent.is_holding and (old @parent.is_holding or not @parent.is_holding)
@@ -299,6 +308,21 @@ fn Game.end_practice(edit self) {
 // Moves the bicycle on by a tick, and works out what the child makes of it.
 fn Game.ride(edit self) -> Event? {
   proved require @phase is :riding | :last_ride
+
+  // `tick` can't say these of the afternoon's last tick, after which dusk stands the bicycle up.
+  claim (result is :recovered(_))
+    == (is_upright(@bike.lean) and not old @is_touched and is_unaided(old @wobble))
+  claim (result is :fell) == @bike.has_fallen()
+
+  // Standing the bicycle up can't pass for a recovery, since only a hand brings it to a stop.
+  claim if @phase is :standing { old @parent.is_holding }
+
+  // A wobble that ends with no lesson was the parent's save. A stop needs no remark.
+  claim if is_upright(@bike.lean) and not is_upright(old @bike.lean) {
+    result is :recovered(_) | :steadied or @phase is :standing
+  } else {
+    result is not :steadied
+  }
 
   was_touched = @is_touched
   was_wobbling = @wobble.is_under_way()

@@ -214,3 +214,16 @@ test "a child who was held for long goes further over to the right than to the l
   _ = game.run(400)
   expect lean_after_tick(game.child, 1500, 250) == -lean_after_tick(game.child, -1500, 250) + 16
 }
+
+test "the afternoon's last tick can teach or cost confidence, but dusk itself does neither" {
+  var saved = released_at(-900), fallen = released_at(3399), midway = released_at(-900)
+  while not is_upright(saved.bike.lean + saved.bike.roll) { _ = saved.tick() }
+  _ = midway.run(2)
+  fallen.bike.roll = 500
+  (saved.ticks, fallen.ticks, midway.ticks) = (2399, 2399, 2399)
+
+  expect saved.tick() is :recovered(_) and saved.phase is :dusk
+  expect fallen.tick() == :fell and fallen.phase is :dusk and fallen.child.confidence == 300
+  expect midway.tick() is none and midway.phase is :dusk
+  expect midway.child.skills == Child.new().skills
+}

@@ -14,6 +14,12 @@ pub fn Tempo.at(speed: Speed) -> Tempo {
 
 // An upright bicycle counts as a slight lean.
 pub fn Situation.at(lean: Lean, speed: Speed) -> Situation {
+  // The claims about lessons and steering all rest on this, so it spells the limits out.
+  claim (result.side is :left) == (lean < 0)
+  claim (result.depth is :slight) == (-1400 <= lean <= 1400)
+  claim (result.depth is :deep) == (lean < -2400 or lean > 2400)
+  claim (result.tempo is :slow) == (speed < 200) and (result.tempo is :fast) == (speed >= 310)
+
   past_upright = lean.abs() - upright_lean
   depth: Depth = if past_upright <= depth_width {
     :slight
@@ -35,7 +41,11 @@ const nearby_gain = 5
 // The levels are by side, then depth, then tempo.
 pub type Skills { levels: [[[Skill; 3]; 3]; 2] = [[[0; 3]; 3]; 2] }
 
-pub fn Skills.new() -> Skills { Skills {} }
+pub fn Skills.new() -> Skills {
+  claim every situation: Situation { result.at(situation) == 0 }
+
+  Skills {}
+}
 
 pub fn Skills.at(self, situation: Situation) -> Skill {
   @levels[Int(situation.side)][Int(situation.depth)][Int(situation.tempo)]
@@ -57,6 +67,12 @@ pub fn Skills.learn(edit self, lesson: Situation) {
     } else {
       @at(other) == (old self).at(other)
     }
+  }
+
+  // Three lessons master a situation, and its neighbors learn less than it would.
+  claim 3 * (@at(lesson) - (old self).at(lesson)) >= mastered or @at(lesson) == mastered
+  claim every other: Situation {
+    other == lesson or 3 * (@at(other) - (old self).at(other)) < mastered
   }
 
   side = Int(lesson.side)
