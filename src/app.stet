@@ -26,15 +26,24 @@ pub fn App.new(seed: Int, has_color: Bool = true) -> App {
 
 // Starts the next afternoon, if this one is over.
 pub fn App.play_again(edit self) {
+  claim old @game.phase is :over or identical(self, old self)
+  claim if old @game.phase is :over { identical(@game, Game.new(old @seed +% 1)) }
+
   if @game.phase is :over { self = App.new(@seed +% 1, @has_color) }
 }
 
 pub fn App.act(edit self, action: Action) {
+  claim if old @is_paused { identical(self, old self) }
+
   if @is_paused { return }
   if @game.act(action) is some(event) { @remark_on(event) }
 }
 
 pub fn App.tick(edit self) {
+  claim if old @is_paused { identical(self, old self) }
+  claim Game.tick.calls.size == if old @is_paused or old @game.phase is :over { 0 } else { 1 }
+  claim Game.act never called
+
   if @is_paused { return }
   @news_age += 1
   @speech_age += 1

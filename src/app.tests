@@ -36,3 +36,12 @@ test "a pause stops time and the parent's hands" {
   app.run(10)
   expect app.game.ticks == 0 and app.game.phase is :standing
 }
+
+test "the next afternoon has the next seed and the same colors" {
+  (seed, next) = each((4, 5), (Int.max_value(), Int.min_value()))
+  var app = App.new(seed, has_color: false)
+  for action in [Action.end_practice, :start_last_ride] { app.act(action) }
+  app.run(1000)
+  app.play_again()
+  expect app.seed == next and not app.has_color and app.game.phase is :standing
+}

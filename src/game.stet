@@ -63,13 +63,30 @@ pub type Game {
   claim if @phase is :standing { @parent.gap <= arms_reach and @parent.pace is :stand }
   claim if @phase is :standing | :riding | :dusk | :last_ride { not @bike.has_fallen() }
   claim if @phase is :standing | :dusk { @bike.lean == 0 }
+  // **The last ride** starts at the gate, and is over exactly at a fall or at the end of the lap.
+  claim if @phase is :dusk { @bike.distance == 0 }
+  claim if @phase is :last_ride { @bike.distance < lap_length }
+  claim if @phase is :over { @bike.has_fallen() or @bike.distance >= lap_length }
   claim @wobble.samples.is_empty() == is_upright(@bike.lean)
 
-pub fn Game.new(seed: Int) -> Game { Game { rng: random.new(seed) } }
+pub fn Game.new(seed: Int) -> Game {
+  claim result.phase is :standing and result.ticks == 0 and result.solo.longest == 0
+  claim every situation: Situation { result.child.skills.at(situation) == 0 }
 
-pub fn Game.is_practicing(self) -> Bool { @phase is :standing | :riding | :fallen(_) }
+  Game { rng: random.new(seed) }
+}
 
-pub fn Game.has_made_it(self) -> Bool { @phase is :over and not @bike.has_fallen() }
+pub fn Game.is_practicing(self) -> Bool {
+  claim result == (@phase is not :dusk | :last_ride | :over)
+
+  @phase is :standing | :riding | :fallen(_)
+}
+
+pub fn Game.has_made_it(self) -> Bool {
+  claim result == (@phase is :over and @bike.distance >= 144_000 and not @bike.has_fallen())
+
+  @phase is :over and not @bike.has_fallen()
+}
 
 pub fn Game.act(edit self, action: Action) -> Event? {
   // A key never teaches by itself, turns the clock back or hides a touch from the next tick.
@@ -100,6 +117,19 @@ pub fn Game.act(edit self, action: Action) -> Event? {
 
   // **Hands off.** No key changes anything in the last ride, or after it.
   claim if old @phase is :last_ride | :over { identical(self, old self) }
+
+  // Nor can one set it up: no key draws on the luck, and every child starts the same way.
+  claim identical(@rng, old @rng)
+  claim if old @phase is :dusk and action is :start_last_ride {
+    @phase is :last_ride and @bike == Bike { speed: kick_off_speed }
+  } else {
+    (@phase is :last_ride | :over) == (old @phase is :last_ride | :over)
+  }
+
+  // Only the player can cut the practice short, and only from a standstill.
+  claim if (old self).is_practicing() {
+    (@phase is :dusk) == (old @phase is :standing and action is :end_practice)
+  }
 
   match @phase {
     :standing if action is :grab => @push_off()
@@ -237,6 +267,15 @@ pub fn Game.tick(edit self) -> Event? {
   // **One afternoon.** Practice always uses up time, and never resumes once it's over.
   claim if (old self).is_practicing() { @ticks == old @ticks + 1 } else { not @is_practicing() }
   claim if @ticks >= afternoon_ticks { not @is_practicing() }
+  claim if (old self).is_practicing() {
+    if @ticks < 2400 { @is_practicing() } else { @phase is :dusk }
+  }
+
+  // **The last ride** always gets further, so it ends. Waiting for it changes nothing.
+  claim if old @phase is :last_ride { @phase is :last_ride | :over }
+  claim if is_coasting and goes_on { @bike.distance > old @bike.distance }
+  claim if is_moving and goes_on { @bike.distance == old @bike.distance + @bike.speed }
+  claim if old @phase is :dusk | :over { identical(self, Game { ..old self, solo: @solo }) }
 
   was_practicing = @is_practicing()
   var event: Event? = none
@@ -289,7 +328,7 @@ fn Game.help_up(edit self, ticks_left: Size) {
 }
 
 fn Game.stand_up(edit self, next: Phase) {
-  proved require next is :standing | :dusk
+  proved require next is :standing or (next is :dusk and @bike.distance == 0)
 
   @phase = next
   @bike = Bike { distance: @bike.distance }
@@ -300,8 +339,10 @@ fn Game.stand_up(edit self, next: Phase) {
 
 // The walk back to the gate ends any solo that was under way.
 fn Game.end_practice(edit self) {
-  @stand_up(:dusk)
+  proved require @is_practicing()
+
   @bike.distance = 0
+  @stand_up(:dusk)
   @solo.record(false)
 }
 

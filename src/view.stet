@@ -4,7 +4,7 @@ import extra/tui { Color, Key, Run, Style }
 import ./app { App }
 import ./bike { Bike, ticks_per_second }
 import ./cards
-import ./game { Action, Phase }
+import ./game { Action, Game, Phase }
 import ./gauges
 import ./remarks { Tone }
 import ./scene
@@ -87,6 +87,10 @@ fn key_line(phase: Phase) {
 
 // Returns whether the key means anything.
 fn press(edit state: App, key: Key) -> Bool {
+  // **Hands off.** No key reaches the last ride, and none makes time pass.
+  claim if old state.game.phase is :last_ride { identical(state.game, old state.game) }
+  claim Game.tick never called
+
   match key {
     :char('q') | :char('Q') => ui.quit()
     :char('p') | :char('P') => state.is_paused = not state.is_paused
