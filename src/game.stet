@@ -2,7 +2,7 @@
 import random { Rng }
 import ./bike { Bike, Side, Speed, is_upright, max_roll, ticks_per_second }
 import ./child { Child, full, grace_ticks }
-import ./parent { Parent, arms_reach }
+import ./parent { Pace, Parent, arms_reach, closest_gap }
 import ./park { Stretch, lap_length }
 import ./skills { Situation, is_similar, mastered }
 import ./solo { Solo }
@@ -61,6 +61,7 @@ pub type Game {
   // **Arm's reach**, and **the last ride is hands off.**
   claim if @is_touched { @parent.gap <= arms_reach and @phase is :riding }
   claim if @phase is :standing { @parent.gap <= arms_reach and @parent.pace is :stand }
+  claim if @phase is :fallen(_) and @parent.gap > arms_reach { @parent.pace is not :stand }
   claim if @phase is :standing | :riding | :dusk | :last_ride { not @bike.has_fallen() }
   claim if @phase is :standing | :dusk { @bike.lean == 0 }
   // **The last ride** starts at the gate, and is over exactly at a fall or at the end of the lap.
@@ -98,7 +99,7 @@ pub fn Game.act(edit self, action: Action) -> Event? {
   claim if old @is_touched { @is_touched }
   claim if @is_practicing() { (old self).is_practicing() }
   claim if old @phase is :riding { @bike == old @bike and @parent.gap == old @parent.gap }
-  claim @parent.breath == old @parent.breath
+  claim @parent.breath == old @parent.breath and @parent.is_winded == old @parent.is_winded
 
   // **Arm's reach.** Within it a grab or a nudge always works, and beyond it neither does anything.
   claim if old @phase is :riding and action is :grab | :nudge(_) {
@@ -108,6 +109,16 @@ pub fn Game.act(edit self, action: Action) -> Event? {
       @nudge == some(side)
     } else {
       @parent.is_holding
+    }
+  }
+
+  // The pace changes a step at a time, as far as breath allows.
+  spec fastest = if (old @parent).is_winded { Pace.walk } else { Pace.sprint }
+  claim if old @phase is :riding {
+    Int(@parent.pace) == match action {
+      :speed_up => min(Int(old @parent.pace) + 1, Int(fastest))
+      :slow_down => max(Int(old @parent.pace) - 1, 0)
+      else => Int(old @parent.pace)
     }
   }
 
@@ -262,6 +273,35 @@ pub fn Game.tick(edit self) -> Event? {
   // **Limited breath.** Riding at anything faster than a walk uses some up.
   claim if is_moving and old @parent.pace is :jog | :run | :sprint {
     @parent.breath < old @parent.breath
+  }
+
+  // It comes back only at a walk or a standstill, and running out means walking until 30% is back.
+  claim @parent.breath <= old @parent.breath
+    or old @parent.pace is :stand | :walk
+    or @parent.pace is :stand
+  claim @parent.is_winded
+    == (@parent.breath == 0 or (old @parent.is_winded and @parent.breath < 300))
+  claim if old @phase is :standing {
+    @parent.breath > old @parent.breath or @parent.breath == 1000
+  }
+
+  // **Arm's reach** has to be run for: the gap changes by the difference between the two speeds.
+  claim if is_coasting and goes_on {
+    @parent.gap == max(old @parent.gap + @bike.speed - (old @parent.pace).speed, closest_gap)
+  }
+
+  // A hold lasts until the parent lets go or stops.
+  claim if old @parent.is_holding and @phase is :riding { @parent.is_holding }
+
+  // After a fall the parent always gets closer, and only then does the child start to get up.
+  claim if old @phase is :fallen(ticks_left) and goes_on {
+    if old @parent.gap > arms_reach {
+      @parent.gap < old @parent.gap and @phase == old @phase
+    } else if ticks_left > 0 {
+      @phase is :fallen(now_left) and now_left == ticks_left - 1 and @parent.gap <= arms_reach
+    } else {
+      @phase is :standing
+    }
   }
 
   // **One afternoon.** Practice always uses up time, and never resumes once it's over.

@@ -227,3 +227,50 @@ test "the afternoon's last tick can teach or cost confidence, but dusk itself do
   expect midway.tick() is none and midway.phase is :dusk
   expect midway.child.skills == Child.new().skills
 }
+
+test "a held bicycle goes at the parent's pace" {
+  var game = Game.new(1)
+  _ = game.act(:grab)
+  (pace, speed) = each((Pace.walk, 150), (Pace.jog, 260), (Pace.run, 370), (Pace.sprint, 480))
+  game.parent.set_pace(pace)
+  _ = game.run(30)
+  expect game.bike.speed == speed and game.parent.gap == closest_gap
+}
+
+test "a child who's let go pedals at a speed that depends on the slope and on confidence" {
+  (stretch, speed) = each((Stretch.lawn, 245), (Stretch.climb, 145), (Stretch.descent, 375))
+  (rider, slower_by) = each((Child.new(), 0), (taught([]), 30))
+  var bicycle = Bike { speed: 260 }, rng = random.new(1)
+  for _ in 0..40 {
+    bicycle = Bike { speed: bicycle.speed, distance: Int(stretch) * park.stretch_length }
+    _ = coast(edit bicycle, rider, none, edit rng)
+  }
+
+  expect bicycle.speed == speed - slower_by
+}
+
+test "after a fall, a parent who was left behind jogs over before the child gets up" {
+  var game = released_at(0)
+  game.parent.set_pace(:stand)
+  for _ in 0..20 { game.parent.follow(260) }
+  (game.bike.lean, game.bike.roll) = (3399, 500)
+  expect game.tick() == :fell and game.parent.pace is :jog
+
+  _ = game.run(18)
+  expect game.phase == :fallen(30) and not game.parent.can_reach()
+  _ = game.run(31)
+  expect game.phase is :fallen(_) and game.parent.can_reach()
+  _ = game.tick()
+  expect game.phase is :standing
+}
+
+test "a nudge pushes the same however often it repeats, and doesn't move a seat that's held" {
+  var once = released_at(900), repeated = released_at(900), held = released_at(900)
+  _ = once.act(:nudge(:left))
+  for _ in 0..5 { _ = repeated.act(:nudge(:left)) }
+  _ = held.act(:grab)
+  var held_and_nudged = copy held
+  _ = held_and_nudged.act(:nudge(:left))
+  _ = (once.run(2), repeated.run(2), held.run(2), held_and_nudged.run(2))
+  expect repeated.bike == once.bike and held_and_nudged.bike == held.bike
+}

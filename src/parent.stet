@@ -33,11 +33,15 @@ pub type Parent {
   claim if @is_holding { @gap <= arms_reach }
   // **Limited breath.** Nobody runs without any.
   claim if @breath == 0 { @is_winded }
-  claim if @is_winded { @pace is :stand | :walk }
+  claim if @is_winded { @pace is :stand | :walk and @breath < second_wind }
 
 pub fn Parent.new() -> Parent { Parent {} }
 
-pub fn Parent.can_reach(self) -> Bool { @gap <= arms_reach }
+pub fn Parent.can_reach(self) -> Bool {
+  claim result == (@gap <= 1000)
+
+  @gap <= arms_reach
+}
 
 pub fn Parent.grab(edit self) {
   claim self == Parent { ..old self, is_holding: old @gap <= arms_reach }

@@ -44,3 +44,23 @@ test "holding the seat takes more breath than running free" {
   holding.follow(250)
   expect holding.breath < free.breath < full_breath
 }
+
+// Returns how many ticks it takes to go from this much breath to none, or to all of it.
+fn ticks_to_limit(pace: Pace, breath: Breath, is_holding: Bool) -> Int {
+  var parent = Parent { pace, breath, is_holding }, ticks = 0
+  while ticks == 0 or 0 < parent.breath < full_breath {
+    parent.follow(0)
+    ticks += 1
+  }
+
+  ticks
+}
+
+test ticks_to_limit {
+  :jog, 1000, false    => 1000
+  :jog, 1000, true     => 334
+  :run, 1000, false    => 250
+  :sprint, 1000, false => 112
+  :walk, 1, false      => 200
+  :stand, 1, false     => 84
+}
