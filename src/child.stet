@@ -21,6 +21,7 @@ pub type Child {
   // This runs down as slowly as it ran up, so letting go for an instant doesn't restart the grace.
   pub readonly held_ticks: Size = 0,
 }
+  claim @held_ticks <= max_held_ticks
 
 pub fn Child.new() -> Child { Child {} }
 

@@ -47,3 +47,17 @@ test "a fall makes the child slower and stiffer, until a rest restores them" {
 test "any child can steer and pedal" (child: Child, situation: Situation) {
   expect child.strength(situation) > 0 and child.cruising_speed() > 0
 }
+
+test "however long the hold, six seconds without it bring back all of the grace" {
+  var child = held_for(300)
+  for _ in 0..60 { child.ride(false) }
+  for _ in 0..30 { child.ride(true) }
+  expect child.reliance == held_for(300).reliance
+}
+
+test "a deeper recovery gives more confidence" {
+  (depth, confidence) = each((Depth.slight, 515), (Depth.hard, 530), (Depth.deep, 545))
+  var child = Child.new()
+  child.recover_alone(Situation { ..hard_left, depth })
+  expect child.confidence == confidence
+}

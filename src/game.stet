@@ -232,8 +232,7 @@ pub fn Game.tick(edit self) -> Event? {
       and strength == (old @child).strength(Situation.at(bicycle.lean, bicycle.speed))
   }
 
-  // **Leaning on the hand.** In a wobble, that steering is up against the nudge and the child's
-  // sag.
+  // **Leaning on the hand.** In a wobble, the child's sag is added to the roll, as is any nudge.
   claim before Bike.advance(bicycle, _) {
     is_upright(bicycle.lean) or bicycle.roll == pushed((old @bike).roll, old @nudge, old @child)
   }
@@ -259,16 +258,41 @@ pub fn Game.tick(edit self) -> Event? {
 
   claim if old @parent.is_holding { result is not :fell }
 
-  // **Constant holding** teaches reliance, and nothing but a touch does.
-  claim if old @parent.is_holding {
+  // Nothing else costs any, a recovery adds some, and comfort can't take it past half.
+  claim result is :fell or @child.confidence >= old @child.confidence
+  claim if result is :recovered(_) {
+    @child.confidence > old @child.confidence or @child.confidence == full
+  } else {
+    @child.confidence <= max(old @child.confidence, full / 2)
+  }
+
+  claim if (old @phase is :standing or old @parent.is_holding)
+      and old @child.confidence < full / 2 {
+    @child.confidence > old @child.confidence
+  }
+
+  // **Constant holding** teaches reliance, and nothing but a touch does. Nudges count as holding.
+  claim if old @is_touched {
     @child.held_ticks > old @child.held_ticks or @child.held_ticks >= grace_ticks
   }
 
-  claim if old @parent.is_holding and old @child.held_ticks >= grace_ticks {
+  claim if old @is_touched and old @child.held_ticks >= 30 {
     @child.reliance > old @child.reliance or @child.reliance == full
   }
 
-  claim if not old @is_touched { @child.reliance <= old @child.reliance }
+  claim if not old @is_touched or old @child.held_ticks < 30 {
+    @child.reliance <= old @child.reliance
+  }
+
+  // The grace is used up and won back a tick at a time, so a brief release doesn't restart it.
+  claim (@child.held_ticks - old @child.held_ticks).abs() <= 1
+  claim if (is_moving or old @phase is :standing) and not old @is_touched {
+    @child.held_ticks == max(old @child.held_ticks - 1, 0)
+  }
+
+  // Only a recovery wears reliance off, and it always does.
+  claim (@child.reliance < old @child.reliance)
+    == (result is :recovered(_) and old @child.reliance > 0)
 
   // **Limited breath.** Riding at anything faster than a walk uses some up.
   claim if is_moving and old @parent.pace is :jog | :run | :sprint {
