@@ -22,10 +22,12 @@ fn time_of_day(ticks: Size) -> Text {
 pub fn header(state: Game) {
   ui.row(gap: 2, padding: (1, 0), style: Style { reverse: true }, () => {
     ui.label("You Can Let Go Now", style: bold)
+
+    // This fills the middle. A spacer would add a gap, and leave no room for a solo of 100 seconds.
     ui.label(
-      if state.is_practicing() { "{time_of_day(state.ticks)}, home at 6" } else { "Last ride" }
+      if state.is_practicing() { "{time_of_day(state.ticks)}, home at 6" } else { "Last ride" },
+      width: :fill,
     )
-    ui.spacer()
     ui.label("Solo {seconds(state.solo.current)}", style: bold)
     ui.label("Longest {seconds(state.solo.longest)}")
   })

@@ -105,3 +105,15 @@ test "any keys can be pressed in a window of any size" (columns: u8, rows: u8, c
   for choice in choices { _ = player.play(keys[choice % keys.size], 1) }
   expect not player.session.has_quit()
 }
+
+test "the header and the ending go on showing the longest solo after it has ended" {
+  var player = Player.new((min_columns, min_rows))
+  _ = player.play(" ", 10)
+  expect player.play("x", 7).contains("Solo 0.6 s  Longest 0.6 s")
+  expect player.play(" ", 1).contains("Solo 0.0 s  Longest 0.6 s")
+
+  _ = player.play("{down}{down}", 15)
+  screen = player.play("l\r", 100)
+  expect player.state.game.solo.longest == 37
+  expect screen.contains("Solo 0.0 s  Longest 3.7 s") and screen.contains("Longest solo 3.7 s")
+}
