@@ -117,3 +117,13 @@ test "the header and the ending go on showing the longest solo after it has ende
   expect player.state.game.solo.longest == 37
   expect screen.contains("Solo 0.0 s  Longest 3.7 s") and screen.contains("Longest solo 3.7 s")
 }
+
+test "a tick is a tenth of a second, whatever is pressed meanwhile" {
+  var player = Player.new()
+  _ = player.look()
+  for hundredths in 1..=30 {
+    player.session.advance(10ms)
+    _ = player.play(" x")
+    expect player.state.game.ticks == hundredths / 10
+  }
+}
