@@ -45,3 +45,45 @@ test "the next afternoon has the next seed and the same colors" {
   app.play_again()
   expect app.seed == next and not app.has_color and app.game.phase is :standing
 }
+
+// The parent has just let go at a jog.
+fn released() -> App {
+  var app = App.new(1)
+  app.act(:grab)
+  app.run(20)
+  app.act(:let_go)
+  app.run(1)
+  app
+}
+
+test "a wobble is pointed out while it could still be a lesson" {
+  var app = released()
+  app.act(:nudge(:left))
+  app.run(5)
+  expect app.advice().text.starts_with("A wobble!")
+  app.act(:nudge(:right))
+  app.run(1)
+  expect app.game.wobble.is_under_way() and app.advice().text == "Robin is riding. Stay close."
+}
+
+test "the parent is told that a grab cost the lesson, for two seconds" {
+  var app = released()
+  app.act(:nudge(:left))
+  app.run(5)
+  app.act(:grab)
+  while app.game.wobble.is_under_way() { app.tick() }
+  app.run(19)
+  expect app.advice().text == "You saved that one, so Robin didn't learn from it."
+  app.run(1)
+  expect not app.advice().text.contains("You saved")
+}
+
+test "a fall gets a warning and a cry" {
+  var app = released()
+  while app.game.phase is :riding {
+    app.act(:nudge(:left))
+    app.tick()
+  }
+
+  expect app.advice().text.starts_with("A fall") and app.speaking() == "You said you'd hold on!"
+}

@@ -322,7 +322,11 @@ pub fn Game.tick(edit self) -> Event? {
     if old @parent.gap > arms_reach {
       @parent.gap < old @parent.gap and @phase == old @phase
     } else if ticks_left > 0 {
-      @phase is :fallen(now_left) and now_left == ticks_left - 1 and @parent.gap <= arms_reach
+      @phase is :fallen(now_left)
+        and now_left == ticks_left - 1
+        and @parent.gap <= arms_reach
+        and @parent.pace is :stand
+        and (@parent.breath > old @parent.breath or @parent.breath == 1000)
     } else {
       @phase is :standing
     }

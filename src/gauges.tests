@@ -97,3 +97,31 @@ test "a solo of over 100 seconds fits in the narrowest window" {
   expect state.solo.current == 1000
   expect_true_readings(state)
 }
+
+test "the grid highlights the present situation during a wobble, and nothing otherwise" {
+  var state = Game.new(1), parent = Teacher.new(:attentive), wobbling_ticks = 0
+  for _ in 0..300 {
+    parent.step(edit state)
+    var session = ui.Session.new((33, 5)), highlighted = List<(Int, Int)>()
+    frame = session.render((edit provider) => with ui.View = edit provider { skill_grid(state) })
+    for row, runs in frame.runs() {
+      var column = 0
+      for run in runs {
+        if run.style.reverse { highlighted.push((row, column)) }
+        column += run.text.char_count()
+      }
+    }
+
+    (lean, speed) = (state.bike.lean, state.bike.speed)
+    if lean.abs() <= 400 {
+      expect highlighted.is_empty()
+    } else {
+      row = if speed >= 310 { 2 } else if speed >= 200 { 3 } else { 4 }
+      depth = (lean.abs() - 401) / 1000
+      expect highlighted == [(row, 7 + 4 * if lean < 0 { 2 - depth } else { 3 + depth })]
+      wobbling_ticks += 1
+    }
+  }
+
+  expect wobbling_ticks > 50
+}

@@ -127,3 +127,25 @@ test "a tick is a tenth of a second, whatever is pressed meanwhile" {
     expect player.state.game.ticks == hundredths / 10
   }
 }
+
+test "the bar under the picture shows the lean as it is now" {
+  var player = Player.new()
+  _ = player.play(" ", 20)
+  _ = player.play("x", 1)
+  (key, bar) = each(
+    (left, "[──────────────████─────────────────]"),
+    (right, "[─────────────────████──────────────]"),
+  )
+  expect player.play(key, 7).contains(bar) and 500 < player.state.game.bike.lean.abs() < 700
+}
+
+test "capital letters work too" {
+  var player = Player.new()
+  _ = player.play("P")
+  expect player.state.is_paused
+  expect player.play("PL").contains("One last ride")
+  _ = player.play("\r", 100)
+  expect player.play("R").contains("2:00 pm")
+  _ = player.play("Q")
+  expect player.session.has_quit()
+}
