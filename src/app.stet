@@ -1,4 +1,6 @@
 // The game together with what only the screen cares about, such as a pause and the latest remarks.
+must only panic explicitly
+
 import ./bike { ticks_per_second }
 import ./game { Action, Event, Game }
 import ./remarks { Advice }

@@ -1,6 +1,7 @@
 // The bicycle, which is an upside-down pendulum that rolls along the path.
 //
 // All of the game's rules use whole numbers, so a seed gives the same afternoon on every machine.
+must only panic explicitly
 
 pub const ticks_per_second = 10
 
@@ -60,7 +61,7 @@ pub fn Bike.advance(edit self, strength: Strength) {
   @push((wanted_roll - @roll).clamp(-strength, strength))
 
   @lean = (@lean + @roll).clamp(-falling_lean, falling_lean)
-  @distance += @speed
+  @travel()
 }
 
 // More strength is never a handicap. It leaves a tipping bicycle less far over, unless even the
@@ -81,5 +82,9 @@ pub fn is_strength_a_help(start: Bike, weaker: Strength, stronger: Strength) -> 
 pub fn Bike.advance_held(edit self) {
   @roll = (-@lean / 4).clamp(-max_roll, max_roll)
   @lean += @roll
-  @distance += @speed
+  @travel()
+}
+
+fn Bike.travel(edit self) {
+  @distance = Size.of(@distance + @speed) else panic("no afternoon's ride is this long")
 }

@@ -1,4 +1,6 @@
 // The child: how well they steer, and how recoveries, falls and a steadying hand change that.
+must only panic explicitly
+
 import ./bike { Speed, Strength, ticks_per_second }
 import ./skills { Depth, Situation, Skills, is_similar, mastered }
 

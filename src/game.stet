@@ -1,4 +1,6 @@
 // One afternoon in the park. Only `act` and `tick` change it, and neither knows about the screen.
+must only panic explicitly
+
 import random { Rng }
 import ./bike { Bike, Side, Speed, is_upright, max_roll, ticks_per_second }
 import ./child { Child, full, grace_ticks }

@@ -1,4 +1,6 @@
 // The parent, who runs behind the bicycle with one arm and limited breath.
+must only panic explicitly
+
 import ./bike { Speed }
 
 // Distances are in millimeters, from the parent to the seat.
@@ -76,7 +78,7 @@ pub fn Parent.stand_behind(edit self) {
 pub fn Parent.follow(edit self, bike_speed: Speed) {
   // An arm that has hold of the seat draws the parent in.
   change = if @is_holding { -100 } else { bike_speed - @pace.speed }
-  @gap = max(@gap + change, closest_gap)
+  @gap = Size.of(max(@gap + change, closest_gap)) else panic("nobody is left this far behind")
 
   stooping = if @is_holding { cost_of_stooping } else { 0 }
   @breath = (@breath + @pace.breath_per_tick - stooping).clamp(0, full_breath)

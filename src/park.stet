@@ -1,4 +1,6 @@
 // The path, which loops around the park, and the things along it that upset a bicycle.
+must only panic explicitly
+
 import random { Rng }
 import ./bike { Roll, Side }
 

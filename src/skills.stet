@@ -1,4 +1,6 @@
 // What the child has learned, which is kept apart for each kind of lean at each kind of speed.
+must only panic explicitly
+
 import ./bike { Lean, Side, Speed, upright_lean }
 
 pub type Depth = slight | hard | deep

@@ -1,5 +1,7 @@
 // Follows a wobble from when the bicycle leaves upright until it's back, and decides whether the
 // child made that recovery alone.
+must only panic explicitly
+
 import ./bike { Lean, Speed, is_upright }
 import ./skills { Situation }
 
