@@ -1,3 +1,7 @@
+import extra/tui { Frame }
+import ./scene
+import ./teacher
+
 fn App.run(edit self, ticks: Int) {
   for _ in 0..ticks { @tick() }
 }
@@ -86,4 +90,17 @@ test "a fall gets a warning and a cry" {
   }
 
   expect app.advice().text.starts_with("A fall") and app.speaking() == "You said you'd hold on!"
+}
+
+test "a child who has made it rides out of sight, and the totals stay as they were" {
+  won = teacher.play(:attentive, 1)
+  var app = App { ..App.new(1), game: won }
+  for _ in 0..12 {
+    var frame = Frame.new((39, 16))
+    app.run(10)
+    scene.draw(edit frame, app)
+  }
+
+  expect app.speaking() == "You can let go now." and app.advice().tone is :good
+  expect app.game.solo.longest == won.solo.longest and app.game.recoveries == won.recoveries
 }
