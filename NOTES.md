@@ -17,21 +17,25 @@
 5. Nothing that I press can help or hinder the last ride.
 6. A fall costs confidence, and constant holding teaches the child to lean on my hand.
 7. I have one afternoon and limited breath, and teaching well in that time pays off.
+8. The child steers by what they've learned for this lean at this speed.
+9. What the screen tells me, such as the longest solo, is what really happened.
 
 ## Other rules that a player would notice
-- A tick is a tenth of a second. A grab that's released before the next tick still counts as a touch.
+- A tick is a tenth of a second. A grab that's released before the next tick still counts as a
+  touch, so a solo starts one tick after letting go.
 - The bicycle is upright within 4°, and falls at 34°. The leans between are slight, hard or deep, in
   steps of 10°. A speed is slow below 2 m/s, and fast from 3.1 m/s.
 - A recovery is a lesson for the wobble's deepest lean, at the speed of that moment. Three lessons
   master a situation. A recovery also adds confidence, and wears off some reliance.
 - Being held or resting restores confidence, but only to the half that the child starts with.
-- A child who relies on the hand steers more weakly, and sags to the right. Nudges count as holding,
-  and letting go for an instant doesn't restart the three seconds of grace.
+- A child who relies on the hand steers more weakly, and sags to the right. The sag shows only
+  when steering takes all of the child's strength. Nudges count as holding, and letting go for an
+  instant doesn't restart the three seconds of grace.
 - Only one nudge counts in a tick, and it doesn't move a seat that's being held.
 - A held bicycle goes at the parent's pace, and stops if the parent does. Otherwise the child pedals
   at their own speed, which depends on the slope and on confidence.
 - Holding takes extra breath. A parent who runs out can't go faster than a walk until 30% is back.
-- After a fall, the parent jogs over, and getting up takes three more seconds of the afternoon.
+- After a fall, the parent jogs over, and getting up takes 3.1 more seconds of the afternoon.
 - The last ride is one lap of 144 m from the gate, and ends at the first fall. The child goes on
   learning during it.
 - Time stands still while the game is paused, or the window is too small.

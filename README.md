@@ -25,27 +25,55 @@ Watch the bar under the picture. If it slows down as it grows, Robin is saving t
 still racing through the yellow, grab. The grid shows Robin's skill at each lean and speed.
 
 ## What's proved
-These hold for any actions and any luck. The claims are on `Game`, and on the types that it holds.
+These hold for any actions and any luck. Most of the claims are on `Game.act` and `Game.tick`.
 
-- Skill changes only when the bicycle comes back upright from a wobble in which no tick had a touch.
-- A lesson is for a lean and speed from that wobble. It improves that situation and similar ones,
-  until they're mastered, and changes no others.
-- During a practice ride, a grab or a nudge is always accepted within arm's reach, and does nothing
-  beyond it. A child who's being held never falls.
-- The longest solo is the longest run of consecutive ticks ridden without a touch.
-- There's never a hand on the seat in the last ride, and no action changes it.
-- A fall lowers confidence, if there's any left. Holding on past three seconds raises reliance, up
-  to its limit, and nothing but a touch raises it.
-- Practice ends when the afternoon does. Going faster than a walk behind a moving bicycle uses
-  breath, and with none left you can only walk or stand.
+**Learning**
+- A child starts with no skill. It changes only when the bicycle comes back to within 4° of upright,
+  from a wobble in which no tick had a touch, and every such recovery is a lesson.
+- A lesson is for the wobble's deepest lean and the speed at that moment, sorted as NOTES.md says.
+  It improves that situation and similar ones, until they're mastered, and changes no others.
+- A bicycle that nobody holds is steered with the child's strength for its present lean and speed.
+  No other situation's skill affects that strength. More skill, more confidence or less reliance
+  never lowers it, and a third of the skill, or half of either of the others, always raises it.
+
+**Confidence and reliance**
+- A fall lowers confidence, if there's any left, and nothing else does. Only recoveries take it past
+  half. A child who's being held never falls.
+- Holding on past three seconds raises reliance, up to its limit. Nothing but a touch raises it, and
+  only a recovery lowers it. Letting go wins the three seconds back just a tick at a time.
+- From an eighth of full reliance, a push to the right is added on every unheld tick of a wobble.
+
+**The parent**
+- During a practice ride, a grab or a nudge is always accepted within a meter, and does nothing
+  beyond it. The gap to an unheld seat changes by the difference in speed, down to the closest gap.
+- Going faster than a walk behind a moving bicycle uses breath, which comes back only at a walk or a
+  standstill. With none left, you can only walk or stand until 30% is back.
+- After a fall, the parent gets closer on every tick until within reach, and then the child gets up.
+
+**The afternoon**
+- The longest solo is the longest run of consecutive ticks ridden without a touch. The totals count
+  each recovery and each fall once.
+- Practice lasts 2,400 ticks, unless you skip the rest from a standstill. No tick or action reaches
+  the game while it's paused.
+- There's never a hand on the seat in the last ride. No key changes it, and nor does waiting for it.
+  It starts at the gate, gets further on every tick, and succeeds only after 144 m without a fall.
+- The rules and the physics have no bad index, division or out-of-range value, short of a count or a
+  distance growing past 2^56.
 
 ## What's only tested
-The physics is only tested: how skill, confidence, reliance and a nudge affect the lean, which leans
-count as upright, which leans and speeds make each situation, and how the gap to the seat changes.
-So is the balance. Of 100 afternoons, a simulated parent who catches only big wobbles succeeds in at
-least 70, and one who never lets go, catches everything or catches nothing succeeds in at most 5.
-The keys, the screen and the timer are only tested too. Overflow and indexes are checked at run time
-where they aren't proved.
+- **The physics.** The proofs stop at the strength and the pushes that go into a tick. How those
+  move the lean is only tested, except that more strength is proved never to leave a tipping bicycle
+  further over. So are the jolts, the bicycle's speed, and the sizes of most gains and costs.
+- **The balance.** Of 100 afternoons, a simulated parent who catches only big wobbles succeeds in at
+  least 70, and one who never lets go, catches everything or catches nothing succeeds in at most 5.
+- **The screen.** The proofs cover the game's numbers, and not how they're shown. Tests compare the
+  readings with the game through whole afternoons, in the narrowest window. The advice and the
+  picture have example tests. Most styles, and most of the child's lines, have none.
+- **The keys, the timer and the options.** Tests run `main` on a simulated terminal, to see that the
+  afternoon takes four minutes, and that `--seed` and the terminal's colors are obeyed. A script
+  plays the built program for a moment on a real one.
+
+In the drawing code, overflow and indexes are checked at run time where they aren't proved.
 
 ## The files
 | In src/ | What they have |
@@ -56,3 +84,4 @@ where they aren't proved.
 | main, view, app | The terminal, the keys and layout, and the state that only the screen needs |
 | gauges, cards, remarks | The readings and the words |
 | scene, scenery, camera, picture | The picture of the park |
+| teacher.tests, teaching.tests | The simulated parent, and the tests of the balance |
