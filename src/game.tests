@@ -274,3 +274,17 @@ test "a nudge pushes the same however often it repeats, and doesn't move a seat 
   _ = (once.run(2), repeated.run(2), held.run(2), held_and_nudged.run(2))
   expect repeated.bike == once.bike and held_and_nudged.bike == held.bike
 }
+
+test "a parent who was winded at a fall jogs the rest of the way once 30% is back" {
+  var game = Game.new(8)
+  for action in [Action.grab, :speed_up, :speed_up] { _ = game.act(action) }
+  while not game.parent.is_winded { _ = game.tick() }
+  _ = game.act(:let_go)
+  while game.phase is :riding { _ = game.tick() }
+  expect game.parent.is_winded and game.parent.pace is :walk
+
+  while game.parent.is_winded { _ = game.tick() }
+  gap = game.parent.gap
+  _ = game.tick()
+  expect gap > 5000 and game.parent.gap == gap - 260
+}
