@@ -63,7 +63,10 @@ pub type Game {
   // **Arm's reach**, and **the last ride is hands off.**
   claim if @is_touched { @parent.gap <= arms_reach and @phase is :riding }
   claim if @phase is :standing { @parent.gap <= arms_reach and @parent.pace is :stand }
-  claim if @phase is :fallen(_) and @parent.gap > arms_reach { @parent.pace is not :stand }
+  // The player has no say after a fall, so the parent jogs over whenever breath allows.
+  claim if @phase is :fallen(_) and @parent.gap > arms_reach {
+    @parent.pace == if @parent.is_winded { Pace.walk } else { Pace.jog }
+  }
   claim if @phase is :standing | :riding | :dusk | :last_ride { not @bike.has_fallen() }
   claim if @phase is :standing | :dusk { @bike.lean == 0 }
   // **The last ride** starts at the gate, and is over exactly at a fall or at the end of the lap.
@@ -322,7 +325,9 @@ pub fn Game.tick(edit self) -> Event? {
   // After a fall the parent always gets closer, and only then does the child start to get up.
   claim if old @phase is :fallen(ticks_left) and goes_on {
     if old @parent.gap > arms_reach {
-      @parent.gap < old @parent.gap and @phase == old @phase
+      @parent.gap < old @parent.gap
+        and @parent.gap == old @parent.gap - (old @parent.pace).speed
+        and @phase == old @phase
     } else if ticks_left > 0 {
       @phase is :fallen(now_left)
         and now_left == ticks_left - 1
