@@ -35,7 +35,8 @@
 - A held bicycle goes at the parent's pace, and stops if the parent does. Otherwise the child pedals
   at their own speed, which depends on the slope and on confidence.
 - Holding takes extra breath. A parent who runs out can't go faster than a walk until 30% is back.
-- After a fall, the parent jogs over, and getting up takes 3.1 more seconds of the afternoon.
+- After a fall, the parent jogs over, or walks for as long as they're out of breath. Getting up
+  takes 3.1 more seconds of the afternoon.
 - The last ride is one lap of 144 m from the gate, and ends at the first fall. The child goes on
   learning during it.
 - Time stands still while the game is paused, or the window is too small.

@@ -48,7 +48,7 @@ These hold for any actions and any luck. Most of the claims are on `Game.act` an
   beyond it. The gap to an unheld seat changes by the difference in speed, down to the closest gap.
 - Going faster than a walk behind a moving bicycle uses breath, which comes back only at a walk or a
   standstill. With none left, you can only walk or stand until 30% is back.
-- After a fall, the parent gets closer on every tick until within reach, and then the child gets up.
+- After a fall, the parent jogs over, or walks while out of breath, and then the child gets up.
 
 **The afternoon**
 - The longest solo is the longest run of consecutive ticks ridden without a touch. The totals count

@@ -395,7 +395,12 @@ fn Game.help_up(edit self, ticks_left: Size) {
   proved require @phase is :fallen(_)
 
   @solo.record(false)
-  if not @parent.can_reach() { return @parent.follow(0) }
+  if not @parent.can_reach() {
+    @parent.follow(0)
+    @parent.set_pace(:jog)  // A winded parent walks, and may just have got their breath back.
+    return
+  }
+
   if ticks_left == 0 { return @stand_up(:standing) }
   @parent.stop()
   @parent.follow(0)
