@@ -51,8 +51,8 @@ test "the next afternoon has the next seed and the same colors" {
 }
 
 // The parent has just let go at a jog.
-fn released() -> App {
-  var app = App.new(1)
+fn released(seed: Int = 1) -> App {
+  var app = App.new(seed)
   app.act(:grab)
   app.run(20)
   app.act(:let_go)
@@ -103,4 +103,38 @@ test "a child who has made it rides out of sight, and the totals stay as they we
 
   expect app.speaking() == "You can let go now." and app.advice().tone is :good
   expect app.game.solo.longest == won.solo.longest and app.game.recoveries == won.recoveries
+}
+
+test "a failed grab is no longer reported once the seat is held" {
+  var app = released()
+  for _ in 0..2 { app.act(:slow_down) }
+  app.run(3)
+  app.act(:grab)
+  for _ in 0..4 { app.act(:speed_up) }
+  app.run(1)
+  app.act(:grab)
+  expect app.game.parent.is_holding
+  expect app.advice().text == "You have the seat. Press X to let go."
+}
+
+test "a parent who is out of breath isn't told to run faster" {
+  var app = App.new(8)
+  for action in [Action.grab, :speed_up, :speed_up] { app.act(action) }
+  while not app.game.parent.is_winded { app.tick() }
+  app.act(:let_go)
+  app.run(5)
+  app.act(:grab)
+  expect app.advice().text == "You can't reach! You're out of breath, and can only walk."
+}
+
+test "praise for one wobble doesn't hide the next" {
+  var app = released(seed: 2)
+  app.act(:nudge(:left))
+  while app.game.recoveries == 0 { app.tick() }
+  app.run(5)
+  expect app.advice().tone is :good
+
+  app.act(:nudge(:right))
+  while not app.game.wobble.is_under_way() { app.tick() }
+  expect app.advice().text.starts_with("A wobble!")
 }
