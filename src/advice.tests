@@ -1,0 +1,86 @@
+// Presses keys at random through whole afternoons, and checks each sentence of advice against what
+// is really happening.
+import random
+import ./app { App }
+import ./game { Action }
+
+// Watches the game, and notes the tick on which each kind of wobble last ended.
+type Onlooker { app: App, now: Int = 0, saved_alone_at: Int? = none, helped_at: Int? = none }
+
+fn Onlooker.tick(edit self) {
+  before = copy @app.game
+  @app.tick()
+  @now += 1
+  if @app.game.recoveries > before.recoveries { @saved_alone_at = @now }
+  if before.wobble.is_under_way() and not @app.game.wobble.is_under_way() {
+    if before.is_touched or before.wobble.was_helped() { @helped_at = @now }
+  }
+}
+
+// A wobble is news for two seconds, or until there's another one to watch.
+fn Onlooker.is_news(self, ended_at: Int?) -> Bool {
+  ended_at is some(tick) and @now - tick < 20 and not @app.game.wobble.is_under_way()
+}
+
+// A sentence that isn't listed here counts as false.
+fn Onlooker.is_true(self, sentence: Str) -> Bool {
+  state = @app.game
+  (you, is_riding) = (state.parent, state.phase is :riding)
+  if sentence.starts_with("Robin saved a") { return @is_news(@saved_alone_at) }
+  match sentence {
+    "You saved that one, so Robin didn't learn from it" => @is_news(@helped_at)
+    "You can't reach" | "Robin is out of reach" => is_riding and you.gap > 1000
+    "Press ↑ to run faster" | "Press ↑ to catch up" => @would_change_parent(:speed_up)
+    "You're out of breath, and can only walk" => you.is_winded
+    "You're getting your breath back" => you.pace is :stand and you.breath < 1000
+    "Press Space to push off" | "Press Space to take the seat and push off" =>
+      state.phase is :standing
+    "You have the seat" => you.is_holding
+    "Robin is learning to lean on you" => you.is_holding and state.child.held_ticks >= 30
+    "Press X to let go" => @would_change_parent(:let_go)
+    "Space grabs the seat" => @would_change_parent(:grab)
+    "A wobble" | "Can Robin save it" => is_riding and state.bike.lean.abs() > 400
+    "Robin is riding" | "Stay close" => is_riding and you.gap <= 1000
+    "A fall, and Robin's confidence has taken a knock" => state.phase is :fallen(_)
+    "Hands in your pockets" | "It's all up to Robin now" => state.phase is :last_ride
+    else => false
+  }
+}
+
+fn Onlooker.would_change_parent(self, action: Action) -> Bool {
+  var tried = copy @app.game
+  _ = tried.act(action)
+  tried.parent != @app.game.parent
+}
+
+fn Onlooker.expect_true_advice(self) {
+  sentences = @app.advice().text.split_in(ascii_set(".!?")).map(sentence => sentence.trim())
+  expect sentences.filter(sentence => not sentence.is_empty() and not @is_true(sentence)) == []
+}
+
+const keys: List<Action> = [
+  :grab,
+  :let_go,
+  :let_go,
+  :nudge(:left),
+  :nudge(:right),
+  :speed_up,
+  :speed_up,
+  :slow_down,
+  :start_last_ride,
+]
+
+test "the advice is true after every key and every tick" {
+  seed = each(0..60)
+  var rng = random.new(seed), onlooker = Onlooker { app: App.new(seed) }
+  ticks_between_keys = 1 + seed % 6
+  while onlooker.app.game.phase is not :over {
+    onlooker.expect_true_advice()
+    if rng.below(ticks_between_keys) == 0 {
+      onlooker.app.act(keys[rng.below(keys.size)])
+      onlooker.expect_true_advice()
+    }
+
+    onlooker.tick()
+  }
+}
