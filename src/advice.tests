@@ -30,7 +30,8 @@ fn Onlooker.is_true(self, sentence: Str) -> Bool {
   match sentence {
     "You saved that one, so Robin didn't learn from it" => @is_news(@helped_at)
     "You can't reach" | "Robin is out of reach" => is_riding and you.gap > 1000
-    "Press ↑ to run faster" | "Press ↑ to catch up" => @would_change_parent(:speed_up)
+    "Press ↑ to run faster" => @would_change_parent(:speed_up)
+    "Keep running" => you.pace is :sprint
     "You're out of breath, and can only walk" => you.is_winded
     "You're getting your breath back" => you.pace is :stand and you.breath < 1000
     "Press Space to push off" | "Press Space to take the seat and push off" =>

@@ -16,7 +16,7 @@ pub type App {
   // How long ago the last ride ended.
   pub readonly ticks_since_end: Size = 0,
   seed: Int,
-  news: Advice? = none,
+  news: Event? = none,
   news_age: Size = 0,
   speech: Text? = none,
   speech_age: Size = ticks_between_chatter,
@@ -63,15 +63,17 @@ pub fn App.tick(edit self) {
 }
 
 fn App.remark_on(edit self, event: Event) {
-  // Old news gives way to any event, so that it never hides a wobble or a fall.
-  (@news, @news_age) = (remarks.advice_after(event), 0)
+  (@news, @news_age) = (event, 0)
   if remarks.cry_at(event, @game) is some(line) { @say(line) }
 }
 
 fn App.say(edit self, line: Str) { (@speech, @speech_age) = (line, 0) }
 
 pub fn App.advice(self) -> Advice {
-  if @news is some(news) and @news_age < advice_ticks and @game.phase is not :over { return news }
+  if @news is some(event) and @news_age < advice_ticks and @game.phase is not :over {
+    if remarks.advice_after(event, @game) is some(advice) { return advice }
+  }
+
   remarks.standing_advice(@game)
 }
 

@@ -1,7 +1,7 @@
 // The words of the afternoon: advice for the player, and what the child calls out.
 import ./bike { ticks_per_second }
 import ./game { Event, Game }
-import ./parent { full_breath }
+import ./parent { Parent, full_breath }
 import ./skills { Situation }
 
 pub type Tone = plain | good | warning
@@ -18,14 +18,26 @@ fn describe(situation: Situation) -> Text {
   "a {situation.depth} {situation.side} lean at a {situation.tempo} speed"
 }
 
-// Advice about something that has just happened.
-pub fn advice_after(event: Event) -> Advice? {
+// Advice about something that has just happened, unless the game has moved on since.
+pub fn advice_after(event: Event, state: Game) -> Advice? {
   match event {
+    :recovered(_) | :steadied if state.wobble.is_under_way() => none
+    :out_of_reach if state.phase is not :riding or state.parent.can_reach() => none
     :recovered(lesson) => Advice { text: "Robin saved {describe(lesson)}!", tone: :good }
     :steadied => Advice { text: "You saved that one, so Robin didn't learn from it." }
-    :out_of_reach => Advice { text: "You can't reach! Press ↑ to run faster.", tone: :warning }
+    :out_of_reach => Advice {
+      text: "You can't reach! {how_to_catch_up(state.parent)}",
+      tone: :warning,
+    }
     :jolted | :fell => none
   }
+}
+
+const out_of_breath = "You're out of breath, and can only walk."
+
+fn how_to_catch_up(you: Parent) -> Str {
+  if you.is_winded { return out_of_breath }
+  if you.pace is :sprint { "Keep running." } else { "Press ↑ to run faster." }
 }
 
 // Advice for when nothing has just happened.
@@ -71,13 +83,13 @@ fn verdict(state: Game) -> Advice {
 
 fn riding_advice(state: Game) -> Advice {
   if state.parent.is_winded {
-    Advice { text: "You're out of breath, and can only walk.", tone: :warning }
+    Advice { text: out_of_breath, tone: :warning }
   } else if state.parent.is_holding and state.child.is_settling_on_hand() {
     Advice { text: "Robin is learning to lean on you. Press X to let go.", tone: :warning }
   } else if state.parent.is_holding {
     Advice { text: "You have the seat. Press X to let go." }
   } else if not state.parent.can_reach() {
-    Advice { text: "Robin is out of reach. Press ↑ to catch up.", tone: :warning }
+    Advice { text: "Robin is out of reach. {how_to_catch_up(state.parent)}", tone: :warning }
   } else if state.wobble.is_under_way() and not state.wobble.was_helped() {
     Advice { text: "A wobble! Can Robin save it? Space grabs the seat." }
   } else {
