@@ -138,3 +138,16 @@ test "praise for one wobble doesn't hide the next" {
   while not app.game.wobble.is_under_way() { app.tick() }
   expect app.advice().text.starts_with("A wobble!")
 }
+
+test "a parent who only pushed Robin further over isn't told that they saved the wobble" {
+  var app = released()
+  app.act(:nudge(:left))
+  app.run(5)
+  while app.game.bike.lean < -450 { app.tick() }
+  expect app.game.wobble.is_under_way()
+
+  app.act(:nudge(:left))
+  while app.game.wobble.is_under_way() { app.tick() }
+  expect app.game.phase is :riding and app.game.recoveries == 0
+  expect app.advice().text == "You touched the seat, so Robin didn't learn from that one."
+}
