@@ -5,28 +5,16 @@ import ./app { App }
 import ./game { Action }
 
 // Watches the game, and notes the tick on which each kind of wobble last ended.
-type Onlooker {
-  app: App,
-  now: Int = 0,
-  saved_alone_at: Int? = none,
-  touched_at: Int? = none,
-  rescued_at: Int? = none,
-  is_rescuing: Bool = false,
-}
+type Onlooker { app: App, now: Int = 0, saved_alone_at: Int? = none, helped_at: Int? = none }
 
 fn Onlooker.tick(edit self) {
   before = copy @app.game
   @app.tick()
   @now += 1
   if @app.game.recoveries > before.recoveries { @saved_alone_at = @now }
-  is_pushed_back = before.nudge is some(side) and side.sign * before.bike.lean < 0
-  if before.parent.is_holding or is_pushed_back { @is_rescuing = true }
   if before.wobble.is_under_way() and not @app.game.wobble.is_under_way() {
-    if before.is_touched or before.wobble.was_helped() { @touched_at = @now }
-    if @is_rescuing { @rescued_at = @now }
+    if before.is_touched or before.wobble.was_helped() { @helped_at = @now }
   }
-
-  if not @app.game.wobble.is_under_way() { @is_rescuing = false }
 }
 
 // A wobble is news for two seconds, or until there's another one to watch.
@@ -40,8 +28,7 @@ fn Onlooker.is_true(self, sentence: Str) -> Bool {
   (you, is_riding) = (state.parent, state.phase is :riding)
   if sentence.starts_with("Robin saved a") { return @is_news(@saved_alone_at) }
   match sentence {
-    "You saved that one, so Robin didn't learn from it" => @is_news(@rescued_at)
-    "You touched the seat, so Robin didn't learn from that one" => @is_news(@touched_at)
+    "You touched the seat, so Robin didn't learn from that one" => @is_news(@helped_at)
     "You can't reach" | "Robin is out of reach" => is_riding and you.gap > 1000
     "Press ↑ to run faster" => @would_change_parent(:speed_up)
     "Keep running" => you.pace is :sprint

@@ -77,9 +77,9 @@ test "the parent is told that a grab cost the lesson, for two seconds" {
   app.act(:grab)
   while app.game.wobble.is_under_way() { app.tick() }
   app.run(19)
-  expect app.advice().text == "You saved that one, so Robin didn't learn from it."
+  expect app.advice().text == "You touched the seat, so Robin didn't learn from that one."
   app.run(1)
-  expect not app.advice().text.contains("You saved")
+  expect not app.advice().text.contains("You touched")
 }
 
 test "a fall gets a warning and a cry" {

@@ -438,7 +438,7 @@ fn Game.ride(edit self) -> Event? {
   // Standing the bicycle up can't pass for a recovery, since only a hand brings it to a stop.
   claim if @phase is :standing { old @parent.is_holding }
 
-  // A wobble that ends with no lesson was the parent's save. A stop needs no remark.
+  // A wobble that ends with no lesson was touched. A stop needs no remark.
   claim if is_upright(@bike.lean) and not is_upright(old @bike.lean) {
     result is :recovered(_) | :steadied or @phase is :standing
   } else {

@@ -24,7 +24,7 @@ pub fn advice_after(event: Event, state: Game) -> Advice? {
     :recovered(_) | :steadied if state.wobble.is_under_way() => none
     :out_of_reach if state.phase is not :riding or state.parent.can_reach() => none
     :recovered(lesson) => Advice { text: "Robin saved {describe(lesson)}!", tone: :good }
-    :steadied => Advice { text: "You saved that one, so Robin didn't learn from it." }
+    :steadied => Advice { text: "You touched the seat, so Robin didn't learn from that one." }
     :out_of_reach => Advice {
       text: "You can't reach! {how_to_catch_up(state.parent)}",
       tone: :warning,
