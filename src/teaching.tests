@@ -37,3 +37,9 @@ test "the verdict names what went wrong, or that nothing did" {
 }
 
 fn verdict_on(style: Style) -> Text { remarks.standing_advice(play(style, 1)).text }
+
+test "fear isn't blamed for a fall when it was that fall that caused it" {
+  state = play(:daring, 1459)
+  expect state.child.confidence == 294  // It was 494 a tick earlier, and a new child has 500.
+  expect remarks.standing_advice(state).text.starts_with("Not today. Robin needed more big")
+}
