@@ -1,6 +1,8 @@
 // Simulated parents play whole afternoons, to check that the game rewards what it's about.
 import ./remarks
-import ./teacher { Style, play }
+import ./game { Game }
+import ./skills { Situation, mastered }
+import ./teacher { Style, Teacher, play }
 
 // Returns how many of 100 children ride the whole of the last lap.
 fn successes(style: Style) -> Int {
@@ -42,4 +44,29 @@ test "fear isn't blamed for a fall when it was that fall that caused it" {
   state = play(:daring, 1459)
   expect state.child.confidence == 294  // It was 494 a tick earlier, and a new child has 500.
   expect remarks.standing_advice(state).text.starts_with("Not today. Robin needed more big")
+}
+
+test "whatever the verdict blames was already so before the fall" {
+  var state = Game.new(each(0..100)), parent = Teacher.new(each(Style.all))
+  var before = copy state
+  while state.phase is not :over {
+    before = state
+    parent.step(edit state)
+  }
+
+  (robin, fall) = (before.child, Situation.at(state.bike.lean, state.bike.speed))
+  verdict = remarks.standing_advice(state).text
+  expect verdict.starts_with("Not today. ") == state.bike.has_fallen()
+  if verdict.strip_prefix("Not today. ") is some(reason) {
+    match reason {
+      "Robin leaned on a hand that wasn't there." => expect robin.reliance > 300
+      "Too many falls left Robin stiff with fear." =>
+        expect robin.confidence < 300 and before.falls >= 5
+      "Robin needed more wobbles to save alone." => expect before.recoveries < 15
+      else => {
+        expect reason == "Robin needed more big {fall.side} leans at a {fall.tempo} speed."
+        expect robin.skills.at(fall) < mastered
+      }
+    }
+  }
 }
