@@ -9,7 +9,7 @@ pub type Level = Int where 0 <= it <= full
 
 // Comfort can bring confidence back to here, but only recoveries take it higher.
 const starting_confidence = 500
-const cost_of_fall = 200
+pub const cost_of_fall = 200
 
 // The child starts to rely on a hand once it has been there for this many ticks.
 pub const grace_ticks = 3 * ticks_per_second

@@ -1,5 +1,6 @@
 // The words of the afternoon: advice for the player, and what the child calls out.
 import ./bike { ticks_per_second }
+import ./child { cost_of_fall }
 import ./game { Event, Game }
 import ./parent { Parent, full_breath }
 import ./skills { Situation }
@@ -68,9 +69,12 @@ fn verdict(state: Game) -> Advice {
   }
 
   fall = Situation.at(state.bike.lean, state.bike.speed)
+
+  // The confidence that this fall cost can't be what caused it.
+  was_timid = state.child.confidence < timid - cost_of_fall
   reason = if state.child.reliance > clingy {
     "Robin leaned on a hand that wasn't there."
-  } else if state.falls > many_falls and state.child.confidence < timid {
+  } else if state.falls > many_falls and was_timid {
     "Too many falls left Robin stiff with fear."
   } else if state.recoveries < few_recoveries {
     "Robin needed more wobbles to save alone."
