@@ -149,3 +149,18 @@ test "capital letters work too" {
   _ = player.play("Q")
   expect player.session.has_quit()
 }
+
+test "R doesn't throw the ending away from behind the instructions" {
+  var player = Player.new()
+  _ = player.play("l\r", 100)
+  expect player.play("pr").contains("Press Enter to play.")
+  expect player.play("\r").contains("Not today.")
+}
+
+test "keys that are typed at a window that's too small don't give up the afternoon" {
+  var player = Player.new((min_columns - 1, min_rows))
+  player.state.is_paused = true
+  expect player.play("\rl\r").contains("needs a window")
+  player.session.resize((80, 24))
+  expect player.play("").contains("Press Enter to play.") and player.state.game.phase is :standing
+}
