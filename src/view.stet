@@ -91,6 +91,9 @@ fn press(edit state: App, key: Key) -> Bool {
   claim if old state.game.phase is :last_ride { identical(state.game, old state.game) }
   claim Game.tick never called
 
+  // Nor does any key change a game that's paused.
+  claim if old state.is_paused { identical(state.game, old state.game) }
+
   match key {
     :char('q') | :char('Q') => ui.quit()
     :char('p') | :char('P') => state.is_paused = not state.is_paused

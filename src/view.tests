@@ -1,5 +1,7 @@
 // A Session runs the view with no terminal.
 
+import ./parent
+
 type Player { state: App, session: ui.Session }
 
 fn Player.new(size: (Int, Int) = (80, 24)) -> Player {
@@ -163,4 +165,33 @@ test "keys that are typed at a window that's too small don't give up the afterno
   expect player.play("\rl\r").contains("needs a window")
   player.session.resize((80, 24))
   expect player.play("").contains("Press Enter to play.") and player.state.game.phase is :standing
+}
+
+// Every key that a player could type, apart from the ones that quit.
+fn typable_keys() -> List<Text> {
+  var keys: List<Text> = [left, right, up, down, "\r"]
+  for code in u8(' ')..=u8('~') { keys.push("{Char(code)}") }
+  keys.filter(key => key.lower_ascii() != "q")
+}
+
+fn Player.snapshot(self) -> (Bool, Phase, Int, parent.Parent, bike.Side?) {
+  now = @state.game
+  (@state.is_paused, now.phase, now.ticks, now.parent, now.nudge)
+}
+
+test "in every phase, only Q does anything in a window that's too small" {
+  (keys, ticks) = each(("", 0), (" ", 5), (" x", 45), ("l", 0), ("l\r", 5), ("l\r", 100))
+  var player = Player.new((min_columns, min_rows))
+  _ = player.play(keys, ticks)
+  player.state.is_paused = each(false, true)
+  player.session.resize(each((min_columns - 1, min_rows), (min_columns, min_rows - 1), (1, 1)))
+
+  before = player.snapshot()
+  for key in typable_keys() {
+    _ = player.play(key, 1)
+    expect player.snapshot() == before
+  }
+
+  _ = player.play(each("q", "Q"))
+  expect player.session.has_quit()
 }
