@@ -39,6 +39,7 @@
   takes 3.1 more seconds of the afternoon.
 - The last ride is one lap of 144 m from the gate, and ends at the first fall. The child goes on
   learning during it.
-- Time stands still while the game is paused, or the window is too small.
+- While the game is paused, time stands still, and keys can only resume or quit. In a window that's
+  too small, time stands still too, and keys can only quit.
 - With NO_COLOR, or fewer than 256 colors, the picture is a silhouette with no park.
 - After the ending, R starts a new child with the next seed. Nothing is saved.

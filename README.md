@@ -53,7 +53,7 @@ These hold for any actions and any luck. Most of the claims are on `Game.act` an
 **The afternoon**
 - The longest solo is the longest run of consecutive ticks ridden without a touch. The totals count
   each recovery and each fall once.
-- Practice lasts 2,400 ticks, unless you skip the rest from a standstill. No tick or action reaches
+- Practice lasts 2,400 ticks, unless you skip the rest from a standstill. No tick or key changes
   the game while it's paused.
 - There's never a hand on the seat in the last ride. No key changes it, and nor does waiting for it.
   It starts at the gate, gets further on every tick, and succeeds only after 144 m without a fall.

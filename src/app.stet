@@ -28,9 +28,13 @@ pub fn App.new(seed: Int, has_color: Bool = true) -> App {
 
 // Starts the next afternoon, if this one is over.
 pub fn App.play_again(edit self) {
-  claim old @game.phase is :over or identical(self, old self)
-  claim if old @game.phase is :over { identical(@game, Game.new(old @seed +% 1)) }
+  claim if old @game.phase is :over and not old @is_paused {
+    identical(@game, Game.new(old @seed +% 1))
+  } else {
+    identical(self, old self)
+  }
 
+  if @is_paused { return }
   if @game.phase is :over { self = App.new(@seed +% 1, @has_color) }
 }
 

@@ -35,14 +35,15 @@ table color_of(tone: Tone) -> Color {
 
 // This runs again after every key or timer, so it changes the state only inside a handler.
 pub fn show(edit state: App) {
-  ui.intercept_keys(event => event is :key(key, :plain) and press(edit state, key))
+  if ui.is_pressed(:char('q')) or ui.is_pressed(:char('Q')) { ui.quit() }
 
-  // Time stands still while the player can't see the game.
+  // Neither time nor the other keys reach the game while the player can't see it.
   ui.with_size((columns, rows) => {
     if columns < min_columns or rows < min_rows {
       return ui.text("This needs a window of {min_columns} by {min_rows}. Q quits.")
     }
 
+    ui.intercept_keys(event => event is :key(key, :plain) and press(edit state, key))
     if ui.every("tick", tick) { state.tick() }
     draw(state)
   })
@@ -61,7 +62,7 @@ fn draw(state: App) {
 
   advice = state.advice()
   ui.label(" {advice.text}", style: Style { color: color_of(advice.tone), bold: true })
-  key_line(state.game.phase)
+  key_line(state)
   if state.is_paused { cards.instructions() } else if state.game.phase is :dusk { cards.dusk() }
 }
 
@@ -75,9 +76,15 @@ fn keys_in(phase: Phase) -> List<(Str, Str)> {
   }
 }
 
-fn key_line(phase: Phase) {
+fn key_line(state: App) {
+  keys: List<(Str, Str)> = if state.is_paused {
+    [("Enter", "play")]
+  } else {
+    keys_in(state.game.phase) + [("P", "pause, help")]
+  }
+
   var runs = List<Run>()
-  for (key, meaning) in keys_in(phase) + [("P", "pause, help"), ("Q", "quit")] {
+  for (key, meaning) in keys + [("Q", "quit")] {
     runs.push(Run { text: " {key}" })
     runs.push(Run { text: " {meaning} ", style: Style { dim: true } })
   }
@@ -85,7 +92,7 @@ fn key_line(phase: Phase) {
   ui.styled_text(runs, wraps: false)
 }
 
-// Returns whether the key means anything.
+// Returns whether the key means anything to the game.
 fn press(edit state: App, key: Key) -> Bool {
   // **Hands off.** No key reaches the last ride, and none makes time pass.
   claim if old state.game.phase is :last_ride { identical(state.game, old state.game) }
@@ -95,7 +102,6 @@ fn press(edit state: App, key: Key) -> Bool {
   claim if old state.is_paused { identical(state.game, old state.game) }
 
   match key {
-    :char('q') | :char('Q') => ui.quit()
     :char('p') | :char('P') => state.is_paused = not state.is_paused
     :char('r') | :char('R') => state.play_again()
     :enter if state.is_paused => state.is_paused = false

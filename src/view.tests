@@ -155,7 +155,8 @@ test "capital letters work too" {
 test "R doesn't throw the ending away from behind the instructions" {
   var player = Player.new()
   _ = player.play("l\r", 100)
-  expect player.play("pr").contains("Press Enter to play.")
+  screen = player.play("pr")
+  expect screen.contains("Press Enter to play.") and not screen.contains("another afternoon")
   expect player.play("\r").contains("Not today.")
 }
 
