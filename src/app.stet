@@ -40,6 +40,8 @@ pub fn App.play_again(edit self) {
 
 pub fn App.act(edit self, action: Action) {
   claim if old @is_paused { identical(self, old self) }
+  claim Game.act.calls.size == if old @is_paused { 0 } else { 1 }
+  claim before Game.act(_, passed_on) { passed_on == action }
 
   if @is_paused { return }
   if @game.act(action) is some(event) { @remark_on(event) }

@@ -100,10 +100,13 @@ pub fn Game.act(edit self, action: Action) -> Event? {
   claim @solo.longest == old @solo.longest
     and @recoveries == old @recoveries
     and @falls == old @falls
-  claim action is :end_practice or identical(@solo, old @solo)
+  claim (@phase is :dusk and old @phase is :standing) or identical(@solo, old @solo)
   claim if old @is_touched { @is_touched }
   claim if @is_practicing() { (old self).is_practicing() }
-  claim if old @phase is :riding { @bike == old @bike and @parent.gap == old @parent.gap }
+  claim if old @phase is :riding {
+    @phase is :riding and @bike == old @bike and @parent.gap == old @parent.gap
+  }
+
   claim @parent.breath == old @parent.breath and @parent.is_winded == old @parent.is_winded
 
   // **Arm's reach.** Within it a grab or a nudge always works, and beyond it neither does anything.
@@ -131,8 +134,12 @@ pub fn Game.act(edit self, action: Action) -> Event? {
   claim if action is :let_go { not @parent.is_holding }
   claim if action is not :grab | :nudge(_) { @is_touched == old @is_touched }
 
-  // **Hands off.** No key changes anything in the last ride, or after it.
-  claim if old @phase is :last_ride | :over { identical(self, old self) }
+  // No other key undoes a grab or a nudge that was accepted.
+  claim action is :grab | :let_go or @parent.is_holding == old @parent.is_holding
+  claim action is :nudge(_) or @nudge == old @nudge
+
+  // **Hands off.** No key changes anything in the last ride, after it, or while the child is down.
+  claim if old @phase is :last_ride | :over | :fallen(_) { identical(self, old self) }
 
   // Nor can one set it up: no key draws on the luck, and every child starts the same way.
   claim identical(@rng, old @rng)
