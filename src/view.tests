@@ -101,7 +101,10 @@ test "the ending gives a verdict and the totals, and only then does R start agai
   expect player.play("r").contains("2:00 pm") and player.state.game.falls == 0
 }
 
-test "any keys can be pressed in a window of any size" (columns: u8, rows: u8, choices: List<u8>) {
+// Each choice draws a whole frame, so thousands of them would run into the time limit.
+type Choices = List<u8> where it.size <= 500
+
+test "any keys can be pressed in a window of any size" (columns: u8, rows: u8, choices: Choices) {
   keys = [" ", "x", left, right, up, down, "l", "\r", "p", "r"]
   var player = Player.new((Int(columns) / 2, Int(rows) / 6))
   for choice in choices { _ = player.play(keys[choice % keys.size], 1) }
