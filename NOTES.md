@@ -3,11 +3,26 @@
 ## Open questions about the spec
 - What is a recovery "without help"? Here, nobody may touch the seat from the tick when the bicycle
   leaves upright to the tick when it's back. So letting go halfway through a wobble teaches nothing,
-  but a wobble that a nudge started does teach, if the hand was gone before it began.
+  but a wobble that a nudge started does teach, if the hand was gone before it began. So
+  does one that a nudge softened: a nudge on the tick after a jolt, still within 4°, turns about
+  one would-be fall in seven into a lesson. The alternative is to start the wobble at the jolt.
 - Which situations are "similar"? Here, those on the same side that differ by one step of lean or
   one step of speed, but not by both.
 - Does standing still count as a solo ride? Here it doesn't: a fall or a stop ends a solo, as a
   touch does. The last ride does count.
+- Should the parent have to rest? Here, one who switches between a walk and a run, at about four
+  keys a second, keeps up all afternoon with over 60% of their breath. The alternative is for a walk
+  to give back less.
+- May a wobble hang? A child who's better at hard leans than at slight ones can rarely ride along at
+  about 14°, with no jolts, until the slope changes. The longest seen was 44 seconds in practice,
+  and 21 in a last ride. The alternative is to jolt a leaning bicycle too.
+- Should a child who laps the parent be within reach? Here the gap is measured along the ride, so
+  it reads 144 m as they pass, and after a fall the parent jogs all of it. The alternative is to
+  measure it around the loop.
+- Should the advice warn of a wobble that was touched? Here it points out only those that can still
+  teach, so it says "Robin is riding" through the others, right up to a fall.
+- Should reliance show in calm riding? Here the child cancels the sag while upright, so only the
+  meter and the child's words show it. The alternative is a visible drift to the right.
 
 ## Rules that must always hold
 1. The child gets better only by recovering from a wobble that I left alone.
@@ -30,7 +45,8 @@
 - Being held or resting restores confidence, but only to the half that the child starts with.
 - A child who relies on the hand steers more weakly, and sags to the right. The sag shows only
   when steering takes all of the child's strength. Nudges count as holding, and letting go for an
-  instant doesn't restart the three seconds of grace.
+  instant doesn't restart the three seconds of grace. After a long hold it takes six seconds of
+  riding alone or standing to win them back, and the time spent on the ground doesn't count.
 - Only one nudge counts in a tick, and it doesn't move a seat that's being held.
 - A held bicycle goes at the parent's pace, and stops if the parent does. Otherwise the child pedals
   at their own speed, which depends on the slope and on confidence.
@@ -42,4 +58,7 @@
 - While the game is paused, time stands still, and keys can only resume or quit. In a window that's
   too small, time stands still too, and keys can only quit.
 - With NO_COLOR, or fewer than 256 colors, the picture is a silhouette with no park.
+- Advice about a wobble or a failed grab stays for two seconds, or until it's out of date.
+- The verdict blames fear only after five falls in practice, with confidence under 30% before the
+  last fall.
 - After the ending, R starts a new child with the next seed. Nothing is saved.

@@ -67,11 +67,13 @@ These hold for any actions and any luck. Most of the claims are on `Game.act` an
 - **The balance.** Of 100 afternoons, a simulated parent who catches only big wobbles succeeds in at
   least 70, and one who never lets go, catches everything or catches nothing succeeds in at most 5.
 - **The screen.** The proofs cover the game's numbers, and not how they're shown. Tests compare the
-  readings with the game through whole afternoons, in the narrowest window. The advice and the
-  picture have example tests. Most styles, and most of the child's lines, have none.
+  readings with the game through whole afternoons, in the narrowest window. Others check that the
+  advice and the verdict are true, through many afternoons. The picture has example tests.
+  Most styles, and most of the child's lines, have none.
 - **The keys, the timer and the options.** Tests run `main` on a simulated terminal, to see that the
   afternoon takes four minutes, and that `--seed` and the terminal's colors are obeyed. A script
-  plays the built program for a moment on a real one.
+  plays the built program for a moment on a real one. That a window that's too small stops time and
+  keys is only tested too.
 
 In the drawing code, overflow and indexes are checked at run time where they aren't proved.
 
@@ -84,4 +86,5 @@ In the drawing code, overflow and indexes are checked at run time where they are
 | main, view, app | The terminal, the keys and layout, and the state that only the screen needs |
 | gauges, cards, remarks | The readings and the words |
 | scene, scenery, camera, picture | The picture of the park |
-| teacher.tests, teaching.tests | The simulated parent, and the tests of the balance |
+| teacher.tests, teaching.tests | The simulated parent, and the tests of the balance and the verdict |
+| advice.tests | The check of each sentence of advice against the game |
