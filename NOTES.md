@@ -1,28 +1,13 @@
 # Notes
 
 ## Open questions about the spec
-- What is a recovery "without help"? Here, nobody may touch the seat from the tick when the bicycle
-  leaves upright to the tick when it's back. So letting go halfway through a wobble teaches nothing,
-  but a wobble that a nudge started does teach, if the hand was gone before it began. So
-  does one that a nudge softened: a nudge on the tick after a jolt, still within 4°, turns about
-  one would-be fall in seven into a lesson. The alternative is to start the wobble at the jolt.
-- Which situations are "similar"? Here, those on the same side that differ by one step of lean or
-  one step of speed, but not by both.
-- Does standing still count as a solo ride? Here it doesn't: a fall or a stop ends a solo, as a
-  touch does. The last ride does count.
+- Is a wobble that a nudge softened a recovery "without help"? Here it is: a nudge on the tick after
+  a jolt, still within 4°, turns about one would-be fall in seven into a lesson.
 - Should the parent have to rest? Here, one who switches between a walk and a run, at about four
   keys a second, keeps up all afternoon with over 60% of their breath. The alternative is for a walk
   to give back less.
-- May a wobble hang? A child who's better at hard leans than at slight ones can rarely ride along at
-  about 14°, with no jolts, until the slope changes. The longest seen was 44 seconds in practice,
-  and 21 in a last ride. The alternative is to jolt a leaning bicycle too.
-- Should a child who laps the parent be within reach? Here the gap is measured along the ride, so
-  it reads 144 m as they pass, and after a fall the parent jogs all of it. The alternative is to
-  measure it around the loop.
 - Should the advice warn of a wobble that was touched? Here it points out only those that can still
   teach, so it says "Robin is riding" through the others, right up to a fall.
-- Should reliance show in calm riding? Here the child cancels the sag while upright, so only the
-  meter and the child's words show it. The alternative is a visible drift to the right.
 
 ## Rules that must always hold
 1. The child gets better only by recovering from a wobble that I left alone.
@@ -38,19 +23,30 @@
 ## Other rules that a player would notice
 - A tick is a tenth of a second. A grab that's released before the next tick still counts as a
   touch, so a solo starts one tick after letting go.
+- A fall or a stop ends a solo, as a touch does. The last ride counts as one.
 - The bicycle is upright within 4°, and falls at 34°. The leans between are slight, hard or deep, in
   steps of 10°. A speed is slow below 2 m/s, and fast from 3.1 m/s.
+- A wobble teaches only if nobody touches the seat from the tick when the bicycle leaves upright to
+  the tick when it's back. So letting go halfway through one teaches nothing, but one that a nudge
+  started does teach, if the hand was gone before it began.
+- Only an upright bicycle is jolted. So a child who's better at hard leans than at slight ones can
+  rarely hang at about 14° until the slope changes.
 - A recovery is a lesson for the wobble's deepest lean, at the speed of that moment. Three lessons
   master a situation. A recovery also adds confidence, and wears off some reliance.
+- Situations are similar if they're on the same side, and differ by one step of lean or one step of
+  speed, but not by both.
 - Being held or resting restores confidence, but only to the half that the child starts with.
 - A child who relies on the hand steers more weakly, and sags to the right. The sag shows only
   when steering takes all of the child's strength. Nudges count as holding, and letting go for an
   instant doesn't restart the three seconds of grace. After a long hold it takes six seconds of
   riding alone or standing to win them back, and the time spent on the ground doesn't count.
+- Reliance needn't show in calm riding, except in the meter and the child's words.
 - Only one nudge counts in a tick, and it doesn't move a seat that's being held.
 - A held bicycle goes at the parent's pace, and stops if the parent does. Otherwise the child pedals
   at their own speed, which depends on the slope and on confidence.
 - Holding takes extra breath. A parent who runs out can't go faster than a walk until 30% is back.
+- The gap is measured along the ride. A child who laps the parent is 144 m away as they pass, and
+  after a fall the parent has all of that to cover.
 - After a fall, the parent jogs over, or walks for as long as they're out of breath. Getting up
   takes 3.1 more seconds of the afternoon.
 - The last ride is one lap of 144 m from the gate, and ends at the first fall. The child goes on
