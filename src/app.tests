@@ -1,5 +1,6 @@
 import extra/tui { Frame }
 import ./scene
+import ./skills { Situation }
 import ./teacher
 
 fn App.run(edit self, ticks: Int) {
@@ -150,4 +151,71 @@ test "a parent who only pushed Robin further over isn't told that they saved the
   while app.game.wobble.is_under_way() { app.tick() }
   expect app.game.phase is :riding and app.game.recoveries == 0
   expect app.advice().text == "You touched the seat, so Robin didn't learn from that one."
+}
+
+// The parent pushes off, lets go after 15 ticks, and does nothing more until this tick has passed.
+fn started(seed: Int, until: Int) -> App {
+  var app = App.new(seed)
+  app.act(:grab)
+  app.run(15)
+  app.act(:let_go)
+  app.run(until - 15)
+  app
+}
+
+// Runs to the tick on which a wobble has to end.
+fn App.finish_wobble(edit self, on_tick: Int) {
+  @run(on_tick - 1 - @game.ticks)
+  expect @game.wobble.is_under_way()
+  @tick()
+  expect not @game.wobble.is_under_way()
+}
+
+fn App.expect_no_lesson(self) {
+  expect @game.child.skills == Game.new(0).child.skills
+  expect @game.child.confidence == 500 and @game.recoveries == 0
+  expect @advice().text == "You touched the seat, so Robin didn't learn from that one."
+}
+
+fn App.expect_slight_right_lesson(self) {
+  expect @game.child.skills.at(Situation { side: :right, depth: :slight, tempo: :steady }) == 34
+  expect @game.child.confidence == 515 and @game.recoveries == 1
+  expect @advice().text == "Robin saved a slight right lean at a steady speed!"
+}
+
+test "a nudge that prevents a fall is help, even within 4°" {
+  expect started(159, until: 33).game.falls == 0 and started(159, until: 34).game.falls == 1
+
+  var app = started(159, until: 18)
+  expect app.game.bike.lean == 322
+  app.act(:nudge(:left))
+  app.run(2)
+  expect not app.game.wobble.is_under_way()
+  app.run(1)
+  expect app.game.wobble.is_under_way()
+  app.finish_wobble(on_tick: 23)
+  app.expect_no_lesson()
+  expect app.game.solo.current == 4  // The solo still starts on the tick after the nudge.
+}
+
+test "a nudge against a jolt is help, even on the jolt's own tick" {
+  var app = started(509, until: 24)
+  app.act(:nudge(:right))
+  app.finish_wobble(on_tick: 33)
+  app.expect_no_lesson()
+}
+
+test "a wobble that a nudge started from dead upright is a lesson" {
+  var app = started(2, until: 20)
+  expect app.game.bike.lean == 0
+  app.act(:nudge(:right))
+  app.finish_wobble(on_tick: 51)
+  app.expect_slight_right_lesson()
+}
+
+test "help with one jolt is forgotten at the next" {
+  var app = started(142, until: 18)
+  app.act(:nudge(:left))
+  app.finish_wobble(on_tick: 38)
+  app.expect_slight_right_lesson()
 }
