@@ -1,0 +1,142 @@
+// Checks which wobbles teach, against what the parent's hand really did to them.
+import random
+import ./bike { Side }
+import ./game { Action, Game }
+
+data Outcome { deepest_lean: Int, is_lesson: Bool }
+
+// Watches the wobble that comes of this tick. There's none if a later jolt comes first.
+fn outcome(start: Game) -> Outcome? {
+  var state = copy start, deepest_lean = 0
+  for tick in 0..100 {
+    event = state.tick()
+    if tick > 0 and event is :jolted { return none }
+    if state.bike.lean.abs() > max(deepest_lean.abs(), 400) { deepest_lean = state.bike.lean }
+    if event is :recovered(_) | :steadied | :fell {
+      return Outcome { deepest_lean, is_lesson: event is :recovered(_) }
+    }
+  }
+
+  none
+}
+
+// This knows nothing of the rule. It plays each moment twice, with a nudge and without.
+test "a wobble that would have gone further without a nudge never teaches" {
+  var softened = 0
+  for seed in 0..1500 {
+    var state = Game.new(seed)
+    _ = state.act(:grab)
+    for _ in 0..15 { _ = state.tick() }
+    _ = state.act(:let_go)
+
+    while state.phase is :riding and state.ticks < 100 {
+      _ = state.tick()
+      alone = outcome(state) else continue
+      for side in Side.all {
+        var nudged = copy state
+        if nudged.act(:nudge(side)) is :out_of_reach { continue }
+        helped = outcome(nudged) else continue
+        is_same_side = helped.deepest_lean.sign() == alone.deepest_lean.sign()
+        if is_same_side and helped.deepest_lean.abs() < alone.deepest_lean.abs() {
+          expect not helped.is_lesson
+          if not state.wobble.is_under_way() { softened += 1 }
+        }
+      }
+    }
+  }
+
+  expect softened > 100  // That many were nudged before they had passed 4°.
+}
+
+// One tick, as an onlooker sees it. A direction is -1 for left, 1 for right, and 0 for neither.
+data Seen {
+  is_touched: Bool,
+  is_held: Bool,
+  is_jolted: Bool,
+  is_nudged_against_tipping: Bool,
+  nudge: Int,
+  tipping: Int,
+  lean: Int,
+}
+
+// Presses the keys, and lets a tick pass.
+fn watch_tick(edit state: Game, keys: [Action]) -> Seen {
+  // A jolt hides the roll that it replaces, so its direction is read from a ride with no nudge.
+  var unnudged = copy state
+  for key in keys {
+    _ = state.act(key)
+    if key is not :nudge(_) { _ = unnudged.act(key) }
+  }
+
+  is_jolted = unnudged.tick() is :jolted
+  was_tipping = if is_jolted { unnudged.bike.roll.sign() } else { state.bike.roll.sign() }
+  (is_touched, is_held) = (state.is_touched, state.parent.is_holding)
+  nudge = state.nudge?.sign else 0
+  _ = state.tick()
+  Seen {
+    is_touched,
+    is_held,
+    is_jolted,
+    is_nudged_against_tipping: nudge * was_tipping < 0,
+    nudge,
+    tipping: state.bike.roll.sign(),
+    lean: state.bike.lean,
+  }
+}
+
+// Looks back from the end of a ride, to see whether its last tick completed an unaided recovery.
+fn ends_in_lesson(ride: [Seen]) -> Bool {
+  end = ride.size - 1
+  if ride[end].lean.abs() > 400 { return false }
+  start = (ride[..end].find_last_where(seen => seen.lean.abs() <= 400) else -1) + 1
+  if start == end or ride[start..].any(seen => seen.is_touched) { return false }
+
+  side = ride[start].lean.sign()
+  for seen in reverse ride[..=start] {
+    if seen.is_held or seen.tipping != side { break }
+    if seen.is_nudged_against_tipping and seen.nudge == -side { return false }
+    if seen.is_jolted { break }
+  }
+
+  true
+}
+
+const touches: List<List<Action>> = [
+  [:nudge(:left)],
+  [:nudge(:right)],
+  [:grab],
+  [:grab, :let_go],
+  [:grab, :nudge(:left)],
+]
+
+// Keeps up with the bicycle, catches big wobbles, and stops for breath.
+fn keep_up(state: Game) -> List<Action> {
+  (you, bicycle) = (state.parent, state.bike)
+  if state.phase is :standing {
+    return if you.breath > 900 { [:grab] } else { [] }
+  }
+
+  if you.breath < 200 { return [:grab, :slow_down] }
+  if bicycle.speed < 140 or bicycle.lean.abs() > 1500 { return [:grab] }
+  if you.gap > 700 and you.pace.speed < bicycle.speed { return [:let_go, :speed_up] }
+  if you.gap < 500 and you.pace is :run | :sprint { [:let_go, :slow_down] } else { [:let_go] }
+}
+
+test "under random touches, Robin learns from just the wobbles that had no help" {
+  seed = each(0..100)
+  var rng = random.new(seed), state = Game.new(seed), ride = List<Seen>()
+  while state.ticks < 2399 {
+    // Most touches come before a wobble, where it's hardest to say what they did.
+    var keys = keep_up(state)
+    if rng.below(if state.wobble.is_under_way() { 30 } else { 4 }) == 0 {
+      keys += touches[rng.below(touches.size)]
+    }
+
+    (was_down, recoveries) = (state.phase is :fallen(_), state.recoveries)
+    seen = watch_tick(edit state, keys)
+    if was_down { ride.clear() } else { ride.push(seen) }
+    expect (state.recoveries > recoveries) == (not was_down and ends_in_lesson(ride))
+  }
+
+  expect state.recoveries > 0
+}
