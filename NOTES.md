@@ -1,8 +1,6 @@
 # Notes
 
 ## Open questions about the spec
-- Is a wobble that a nudge softened a recovery "without help"? Here it is: a nudge on the tick after
-  a jolt, still within 4°, turns about one would-be fall in seven into a lesson.
 - Should the parent have to rest? Here, one who switches between a walk and a run, at about four
   keys a second, keeps up all afternoon with over 60% of their breath. The alternative is for a walk
   to give back less.
@@ -10,7 +8,8 @@
   teach, so it says "Robin is riding" through the others, right up to a fall.
 
 ## Rules that must always hold
-1. The child gets better only by recovering from a wobble that I left alone.
+1. The child gets better only by recovering from a wobble that I left alone. One that my hand
+   softened never teaches, however early I got to it.
 2. A recovery improves only that lean at that speed, and the ones like it.
 3. I can grab or nudge the seat only when it's within arm's reach, and then I always can.
 4. The longest solo is the longest run of consecutive ticks ridden without a touch.
@@ -29,6 +28,12 @@
 - A wobble teaches only if nobody touches the seat from the tick when the bicycle leaves upright to
   the tick when it's back. So letting go halfway through one teaches nothing, but one that a nudge
   started does teach, if the hand was gone before it began.
+- A nudge against the way that the bicycle is tipping is help, even within 4°, and even on a jolt's
+  own tick. The wobble that follows on that side counts as touched, though the solo still starts on
+  the tick after the nudge. The help is forgotten if the bicycle first stops tipping that way, is
+  held or gets a new jolt.
+- The bicycle is tipping the way that its lean is changing, whichever side it's on. A second nudge
+  that way doesn't undo the help, and nor does a grab that's released before the next tick.
 - Only an upright bicycle is jolted. So a child who's better at hard leans than at slight ones can
   rarely hang at about 14° until the slope changes.
 - A recovery is a lesson for the wobble's deepest lean, at the speed of that moment. Three lessons

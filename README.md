@@ -29,7 +29,9 @@ These hold for any actions and any luck. Most of the claims are on `Game.act` an
 
 **Learning**
 - A child starts with no skill. It changes only when the bicycle comes back to within 4° of upright,
-  from a wobble in which no tick had a touch, and every such recovery is a lesson.
+  from a wobble that doesn't count as touched, and every such recovery is a lesson.
+- A wobble counts as touched if any of its ticks had a touch, or if a nudge pushed against the
+  tipping that led to it, with no hold or new jolt in between. No other wobble does.
 - A lesson is for the wobble's deepest lean and the speed at that moment, sorted as NOTES.md says.
   It improves that situation and similar ones, until they're mastered, and changes no others.
 - A bicycle that nobody holds is steered with the child's strength for its present lean and speed.
@@ -87,4 +89,5 @@ In the drawing code, overflow and indexes are checked at run time where they are
 | gauges, cards, remarks | The readings and the words |
 | scene, scenery, camera, picture | The picture of the park |
 | teacher.tests, teaching.tests | The simulated parent, and the tests of the balance and the verdict |
+| help.tests | The check of which wobbles teach against what the parent's hand did |
 | advice.tests | The check of each sentence of advice against the game |

@@ -2,7 +2,7 @@
 must only panic explicitly
 
 import random { Rng }
-import ./bike { Bike, Side, Speed, is_upright, max_roll, ticks_per_second }
+import ./bike { Bike, Roll, Side, Speed, is_upright, max_roll, ticks_per_second }
 import ./child { Child, full, grace_ticks }
 import ./parent { Pace, Parent, arms_reach, closest_gap }
 import ./park { Stretch, lap_length }
@@ -56,6 +56,9 @@ pub type Game {
   pub readonly is_touched: Bool = false,
   // The push that the next tick will apply. A key that repeats quickly doesn't push any harder.
   pub readonly nudge: Side? = none,
+  // Whether a nudge has pushed against the way that the bicycle is still tipping. The hand may be
+  // gone before the lean passes 4°, but the wobble that follows counts as touched.
+  is_softened: Bool = false,
   rng: Rng,
 }
   // Every way of helping counts as a touch.
@@ -74,6 +77,10 @@ pub type Game {
   claim if @phase is :last_ride { @bike.distance < lap_length }
   claim if @phase is :over { @bike.has_fallen() or @bike.distance >= lap_length }
   claim @wobble.samples.is_empty() == is_upright(@bike.lean)
+  // **A softened wobble** can't teach, and no help is carried over to the next ride.
+  claim if @is_softened {
+    @bike.roll != 0 and not is_unaided(@wobble) and @phase is :riding | :fallen(_)
+  }
 
 pub fn Game.new(seed: Int) -> Game {
   claim result.phase is :standing and result.ticks == 0 and result.solo.longest == 0
@@ -104,7 +111,10 @@ pub fn Game.act(edit self, action: Action) -> Event? {
   claim if old @is_touched { @is_touched }
   claim if @is_practicing() { (old self).is_practicing() }
   claim if old @phase is :riding {
-    @phase is :riding and @bike == old @bike and @parent.gap == old @parent.gap
+    @phase is :riding
+      and @bike == old @bike
+      and @parent.gap == old @parent.gap
+      and @is_softened == old @is_softened
   }
 
   claim @parent.breath == old @parent.breath and @parent.is_winded == old @parent.is_winded
@@ -210,11 +220,29 @@ pub fn Game.tick(edit self) -> Event? {
     if is_unaided(old @wobble) { result is :recovered(_) }
   }
 
-  // The wobble has every tick that was ridden off upright, with its touch.
+  // The wobble has every tick that was ridden off upright, with its touch or the help before it.
   claim if is_moving and @phase is :riding | :last_ride and not is_upright(@bike.lean) {
     @wobble.samples
-      == old @wobble.samples
-        + [Sample { lean: @bike.lean, speed: @bike.speed, is_touched: old @is_touched }]
+      == old @wobble.samples + [
+        Sample {
+          lean: @bike.lean,
+          speed: @bike.speed,
+          is_touched: old @is_touched or @is_softened,
+        },
+      ]
+  }
+
+  // **A nudge against the tipping is help,** even on a jolt's own tick. It lasts for as long as the
+  // bicycle goes on tipping that way, with no hold and no new jolt.
+  claim if not is_coasting and @phase is :riding { not @is_softened }
+  claim if is_coasting and goes_on {
+    if last Stretch.jolt returned some(jolt) {
+      @is_softened == (is_against(old @nudge, jolt) and is_same_way(@bike.roll, jolt))
+    } else {
+      @is_softened
+        == ((old @is_softened or is_against(old @nudge, old @bike.roll))
+          and is_same_way(@bike.roll, old @bike.roll))
+    }
   }
 
   // **Only similar situations** to the worst that the child was really in.
@@ -380,6 +408,14 @@ spec fn is_unaided(stumble: Wobble) -> Bool {
   stumble.samples.size > 0 and every sample in stumble.samples { not sample.is_touched }
 }
 
+spec fn is_against(nudge: Side?, roll: Int) -> Bool {
+  (nudge is some(:left) and roll > 0) or (nudge is some(:right) and roll < 0)
+}
+
+spec fn is_same_way(roll: Int, other: Int) -> Bool {
+  (roll > 0 and other > 0) or (roll < 0 and other < 0)
+}
+
 spec fn pushed(roll: Int, nudge: Side?, rider: Child) -> Int {
   nudged = roll + match nudge {
     some(:left) => -nudge_roll
@@ -421,7 +457,7 @@ fn Game.stand_up(edit self, next: Phase) {
   @bike = Bike { distance: @bike.distance }
   @wobble = Wobble.new()
   @parent.stand_behind()
-  (@nudge, @is_touched) = (none, false)
+  (@nudge, @is_touched, @is_softened) = (none, false, false)
 }
 
 // The walk back to the gate ends any solo that was under way.
@@ -458,8 +494,15 @@ fn Game.ride(edit self) -> Event? {
   if @parent.is_holding {
     @bike.approach_speed(@parent.pace.speed, pushing_step)
     @bike.advance_held()
+    @is_softened = false
   } else {
-    if coast(edit @bike, @child, @nudge, edit @rng) { event = :jolted }
+    last_roll = @bike.roll
+    jolt = coast(edit @bike, @child, @nudge, edit @rng)
+    if jolt is not none { (event, @is_softened) = (:jolted, false) }
+
+    tipping = (jolt else last_roll).sign()
+    if @nudge is some(side) and side.sign == -tipping { @is_softened = true }
+    if @bike.roll.sign() != tipping { @is_softened = false }
   }
 
   (@nudge, @is_touched) = (none, @parent.is_holding)
@@ -467,7 +510,7 @@ fn Game.ride(edit self) -> Event? {
   @child.ride(was_touched)
   @solo.record(not was_touched and not @bike.has_fallen())
 
-  sample = Sample { lean: @bike.lean, speed: @bike.speed, is_touched: was_touched }
+  sample = Sample { lean: @bike.lean, speed: @bike.speed, is_touched: was_touched or @is_softened }
   if @wobble.watch(sample) is some(lesson) {
     @child.recover_alone(lesson)
     @recoveries += 1
@@ -492,8 +535,8 @@ fn Game.ride(edit self) -> Event? {
   event
 }
 
-// Moves a bicycle that nobody is holding, and returns whether it was jolted.
-fn coast(edit bicycle: Bike, rider: Child, nudge: Side?, edit rng: Rng) -> Bool {
+// Moves a bicycle that nobody is holding, and returns the jolt that it got, if any.
+fn coast(edit bicycle: Bike, rider: Child, nudge: Side?, edit rng: Rng) -> Roll? {
   stretch = Stretch.at(bicycle.distance)
   jolt = if is_upright(bicycle.lean) { stretch.jolt(edit rng) } else { none }
 
@@ -503,5 +546,5 @@ fn coast(edit bicycle: Bike, rider: Child, nudge: Side?, edit rng: Rng) -> Bool 
   bicycle.push(rider.sag())
   bicycle.approach_speed(rider.cruising_speed() + stretch.slope, pedaling_step)
   bicycle.advance(rider.strength(Situation.at(bicycle.lean, bicycle.speed)))
-  jolt is not none
+  jolt
 }

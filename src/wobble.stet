@@ -5,7 +5,8 @@ must only panic explicitly
 import ./bike { Lean, Speed, is_upright }
 import ./skills { Situation }
 
-// The bicycle at the end of a tick, and whether a hand was on it at any time in that tick.
+// The bicycle at the end of a tick, and whether that tick counts as touched. It does if a hand was
+// on the seat at any time in it, or if an earlier nudge is still softening the roll.
 pub data Sample { lean: Lean, speed: Speed, is_touched: Bool }
 
 // Every tick since the bicycle was last upright. There are none while it is.
