@@ -64,3 +64,20 @@ test ticks_to_limit {
   :walk, 1, false      => 200
   :stand, 1, false     => 84
 }
+
+// Returns the parent after a tick at each of these paces.
+fn Parent.after(self, paces: [Pace]) -> Parent {
+  var parent = copy self
+  for pace in paces {
+    parent.set_pace(pace)
+    parent.follow(260)
+  }
+
+  parent
+}
+
+test "walking and then running costs as much as jogging the same ground" {
+  start = Parent { breath: 800 }
+  expect start.after(List.filled(20, Pace.jog)).breath == 780
+  expect start.after(List.filled(10, Pace.walk) + List.filled(10, Pace.run)).breath == 780
+}
