@@ -339,6 +339,13 @@ pub fn Game.tick(edit self) -> Event? {
     @parent.breath < old @parent.breath
   }
 
+  // A tick of riding costs what its pace does, which is what `steady_is_cheapest` adds up.
+  spec stooping = if (old @parent).is_holding { 2 } else { 0 }
+  spec breath_gained = (old @parent).pace.breath_per_tick - stooping
+  claim if is_moving {
+    @parent.breath == (old @parent.breath + breath_gained).clamp(0, 1000)
+  }
+
   // It comes back only at a walk or a standstill, and running out means walking until 30% is back.
   claim @parent.breath <= old @parent.breath
     or old @parent.pace is :stand | :walk

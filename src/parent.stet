@@ -24,6 +24,13 @@ pub table Pace | speed: Speed | breath_per_tick: Int {
   sprint       | 480          | -9
 }
 
+// **No mix of paces is cheaper** than a steady one that covers no more ground in the same time.
+pub proof fn steady_is_cheapest(mix: [Pace], steady: Pace) {
+  require mix.sum(pace => pace.speed) >= mix.size * steady.speed
+
+  claim mix.sum(pace => pace.breath_per_tick) <= mix.size * steady.breath_per_tick
+}
+
 pub type Parent {
   pub readonly gap: Size = closest_gap,
   pub readonly pace: Pace = :stand,

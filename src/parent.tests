@@ -81,3 +81,14 @@ test "walking and then running costs as much as jogging the same ground" {
   expect start.after(List.filled(20, Pace.jog)).breath == 780
   expect start.after(List.filled(10, Pace.walk) + List.filled(10, Pace.run)).breath == 780
 }
+
+test "no two paces leave more breath than a steady one that covers no more ground" {
+  start = Parent { breath: each(400, 995), is_holding: each(false, true) }
+  (first, second, steady) = (each(Pace.all), each(Pace.all), each(Pace.all))
+  for first_ticks in 0..=26 {
+    mix = List.filled(first_ticks, first) + List.filled(26 - first_ticks, second)
+    if mix.sum(pace => pace.speed) >= 26 * steady.speed {
+      expect start.after(mix).breath <= start.after(List.filled(26, steady)).breath
+    }
+  }
+}
