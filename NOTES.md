@@ -1,9 +1,6 @@
 # Notes
 
 ## Open questions about the spec
-- Should the parent have to rest? Here, one who switches between a walk and a run, at about four
-  keys a second, keeps up all afternoon with over 60% of their breath. The alternative is for a walk
-  to give back less.
 - Should the advice warn of a wobble that was touched? Here it points out only those that can still
   teach, so it says "Robin is riding" through the others, right up to a fall.
 
@@ -15,7 +12,10 @@
 4. The longest solo is the longest run of consecutive ticks ridden without a touch.
 5. Nothing that I press can help or hinder the last ride.
 6. A fall costs confidence, and constant holding teaches the child to lean on my hand.
-7. I have one afternoon and limited breath, and teaching well in that time pays off.
+7. I have one afternoon and limited breath, and teaching well in that time pays off. Switching
+   between paces never saves breath over the steady pace that covers the same ground in the same
+   time. The ground is what my paces add up to, and the rules on holding and on running out, below,
+   say what that leaves out.
 8. The child steers by what they've learned for this lean at this speed.
 9. What the screen tells me, such as the longest solo, is what really happened.
 
@@ -49,7 +49,12 @@
 - Only one nudge counts in a tick, and it doesn't move a seat that's being held.
 - A held bicycle goes at the parent's pace, and stops if the parent does. Otherwise the child pedals
   at their own speed, which depends on the slope and on confidence.
-- Holding takes extra breath. A parent who runs out can't go faster than a walk until 30% is back.
+- Of a full breath of 1,000, a tick of standing gives back 12, and one of walking 5. A jog takes 1,
+  a run 7 and a sprint 13. Holding takes 2 more.
+- Breath goes by the pace that's chosen, and a held bicycle takes a moment to reach it. So a parent
+  who holds on and switches pace quickly can cover more ground than those paces add up to.
+- A parent who runs out can't go faster than a walk until 30% is back. The tick that winds them takes
+  only the breath that's left, which can be up to 14 less than it costs.
 - The gap is measured along the ride. A child who laps the parent is 144 m away as they pass, and
   after a fall the parent has all of that to cover.
 - After a fall, the parent jogs over, or walks for as long as they're out of breath. Getting up

@@ -50,6 +50,10 @@ These hold for any actions and any luck. Most of the claims are on `Game.act` an
   beyond it. The gap to an unheld seat changes by the difference in speed, down to the closest gap.
 - Going faster than a walk behind a moving bicycle uses breath, which comes back only at a walk or a
   standstill. With none left, you can only walk or stand until 30% is back.
+- Each tick of a ride changes breath by its pace's amount, stopping at empty and at full. Added up,
+  no mix of paces costs less than a steady pace that goes no further in the same time. That counts
+  the paces' own speeds, so it leaves out a held bicycle that's still slowing down, and the breath
+  that's missing on the tick when you run out (see NOTES.md).
 - After a fall, the parent jogs over, or walks while out of breath, and then the child gets up.
 
 **The afternoon**
@@ -66,8 +70,10 @@ These hold for any actions and any luck. Most of the claims are on `Game.act` an
 - **The physics.** The proofs stop at the strength and the pushes that go into a tick. How those
   move the lean is only tested, except that more strength is proved never to leave a tipping bicycle
   further over. So are the jolts, the bicycle's speed, and the sizes of most gains and costs.
-- **The balance.** Of 100 afternoons, a simulated parent who catches only big wobbles succeeds in at
-  least 70, and one who never lets go, catches everything or catches nothing succeeds in at most 5.
+- **The balance.** In the 100 afternoons with seeds 0 to 99, a simulated parent who catches only big
+  wobbles succeeds in at least 70, and one who never lets go, catches everything or catches nothing
+  succeeds in at most 5. Another hundred may give fewer than 70: measured on seeds 0 to 999, the
+  first parent succeeds in 706 of 1,000.
 - **The screen.** The proofs cover the game's numbers, and not how they're shown. Tests compare the
   readings with the game through whole afternoons, in the narrowest window. Others check that the
   advice and the verdict are true, through many afternoons. The picture has example tests.

@@ -122,8 +122,8 @@ fn keep_up(state: Game) -> List<Action> {
   if you.gap < 500 and you.pace is :run | :sprint { [:let_go, :slow_down] } else { [:let_go] }
 }
 
-test "under random touches, Robin learns from just the wobbles that had no help" {
-  seed = each(0..100)
+// Checks each tick of an afternoon of random touches, and returns how many lessons it had.
+fn check_afternoon(seed: Int) -> Int {
   var rng = random.new(seed), state = Game.new(seed), ride = List<Seen>()
   while state.ticks < 2399 {
     // Most touches come before a wobble, where it's hardest to say what they did.
@@ -138,5 +138,11 @@ test "under random touches, Robin learns from just the wobbles that had no help"
     expect (state.recoveries > recoveries) == (not was_down and ends_in_lesson(ride))
   }
 
-  expect state.recoveries > 0
+  state.recoveries
+}
+
+test "under random touches, Robin learns from just the wobbles that had no help" {
+  var lessons = 0
+  for seed in 0..100 { lessons += check_afternoon(seed) }
+  expect lessons > 1000
 }

@@ -20,8 +20,8 @@ pub table Pace | speed: Speed | breath_per_tick: Int {
   stand        | 0            | 12
   walk         | 150          | 5
   jog          | 260          | -1
-  run          | 370          | -4
-  sprint       | 480          | -9
+  run          | 370          | -7
+  sprint       | 480          | -13
 }
 
 // **No mix of paces is cheaper** than a steady one that covers no more ground in the same time.
@@ -29,6 +29,15 @@ pub proof fn steady_is_cheapest(mix: [Pace], steady: Pace) {
   require mix.sum(pace => pace.speed) >= mix.size * steady.speed
 
   claim mix.sum(pace => pace.breath_per_tick) <= mix.size * steady.breath_per_tick
+
+  ground_has_a_price(mix)
+  prove every pace in mix { pace.breath_per_tick <= Pace.stand.breath_per_tick }
+}
+
+// From a walk upward, each 110 of speed costs 6 more breath, and standing is no better a bargain.
+proof fn ground_has_a_price(mix: [Pace]) {
+  claim 110 * mix.sum(pace => pace.breath_per_tick) + 6 * mix.sum(pace => pace.speed)
+    <= mix.size * (110 * Pace.walk.breath_per_tick + 6 * Pace.walk.speed)
 }
 
 pub type Parent {

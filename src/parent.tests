@@ -25,7 +25,9 @@ test "the pace goes from standing to sprinting, and no further either way" {
 
 test "sprinting winds the parent, who can only walk until some breath is back" {
   var parent = Parent { pace: :sprint }
-  for _ in 0..112 { parent.follow(250) }
+  for _ in 0..76 { parent.follow(250) }
+  expect parent.breath == 12 and not parent.is_winded
+  parent.follow(250)
   expect parent.breath == 0 and parent.pace is :walk
 
   for _ in 0..60 {
@@ -59,8 +61,8 @@ fn ticks_to_limit(pace: Pace, breath: Breath, is_holding: Bool) -> Int {
 test ticks_to_limit {
   :jog, 1000, false    => 1000
   :jog, 1000, true     => 334
-  :run, 1000, false    => 250
-  :sprint, 1000, false => 112
+  :run, 1000, false    => 143
+  :sprint, 1000, false => 77
   :walk, 1, false      => 200
   :stand, 1, false     => 84
 }
@@ -80,6 +82,10 @@ test "walking and then running costs as much as jogging the same ground" {
   start = Parent { breath: 800 }
   expect start.after(List.filled(20, Pace.jog)).breath == 780
   expect start.after(List.filled(10, Pace.walk) + List.filled(10, Pace.run)).breath == 780
+}
+
+test "running with the seat held takes 9 a tick" {
+  expect Parent { is_holding: true }.after(List.filled(10, Pace.run)).breath == 910
 }
 
 test "no two paces leave more breath than a steady one that covers no more ground" {
