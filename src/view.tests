@@ -199,3 +199,28 @@ test "in every phase, only Q does anything in a window that's too small" {
   _ = player.play(each("q", "Q"))
   expect player.session.has_quit()
 }
+
+const touched_warning = "A wobble! You touched it, so it won't teach. Space grabs the seat."
+
+// In the narrowest window, pushes off, lets go after 15 ticks, and waits until this tick has
+// passed.
+fn Player.started(seed: Int, until: Int) -> Player {
+  var player = Player { state: App.new(seed), session: ui.Session.new((min_columns, min_rows)) }
+  _ = player.play(" ", 15)
+  _ = player.play("x", until - 15)
+  player
+}
+
+test "a wobble that was nudged gets a warning right up to the fall" {
+  var player = Player.started(159, until: 21)
+  expect player.play(right).contains("A wobble! Can Robin save it? Space grabs the seat.")
+  for _ in 22..=28 { expect player.play("", 1).contains(touched_warning) }
+  expect player.play("", 1).contains("A fall") and player.state.game.ticks == 29
+}
+
+test "so does one that was softened before it began" {
+  var player = Player.started(159, until: 18)
+  expect player.play(left, 2).contains("Robin is riding. Stay close.")
+  for _ in 21..=22 { expect player.play("", 1).contains(touched_warning) }
+  expect player.play("", 1).contains("You touched the seat, so Robin didn't learn from that one.")
+}
