@@ -26,6 +26,7 @@ fn Onlooker.is_news(self, ended_at: Int?) -> Bool {
 fn Onlooker.is_true(self, sentence: Str) -> Bool {
   state = @app.game
   (you, is_riding) = (state.parent, state.phase is :riding)
+  is_wobbling = state.bike.lean.abs() > 400
   if sentence.starts_with("Robin saved a") { return @is_news(@saved_alone_at) }
   match sentence {
     "You touched the seat, so Robin didn't learn from that one" => @is_news(@helped_at)
@@ -40,8 +41,10 @@ fn Onlooker.is_true(self, sentence: Str) -> Bool {
     "Robin is learning to lean on you" => you.is_holding and state.child.held_ticks >= 30
     "Press X to let go" => @would_change_parent(:let_go)
     "Space grabs the seat" => @would_change_parent(:grab)
-    "A wobble" | "Can Robin save it" => is_riding and state.bike.lean.abs() > 400
-    "Robin is riding" | "Stay close" => is_riding and you.gap <= 1000
+    "A wobble" => is_riding and is_wobbling
+    "Can Robin save it" => is_wobbling and not state.wobble.was_helped()
+    "You touched it, so it won't teach" => is_wobbling and state.wobble.was_helped()
+    "Robin is riding" | "Stay close" => is_riding and you.gap <= 1000 and not is_wobbling
     "A fall, and Robin's confidence has taken a knock" => state.phase is :fallen(_)
     "Hands in your pockets" | "It's all up to Robin now" => state.phase is :last_ride
     else => false

@@ -76,6 +76,14 @@ fn App.remark_on(edit self, event: Event) {
 fn App.say(edit self, line: Str) { (@speech, @speech_age) = (line, 0) }
 
 pub fn App.advice(self) -> Advice {
+  // **Every wobble gets a warning.** The advice is never calm during one, and it tells a parent who
+  // has the reach and the breath to grab.
+  spec you = @game.parent
+  claim if @game.wobble.is_under_way() { not result.text.starts_with("Robin is riding") }
+  claim if @game.wobble.is_under_way() and @game.phase is :riding and you.can_reach() {
+    you.is_holding or you.is_winded or result.text.ends_with("Space grabs the seat.")
+  }
+
   if @news is some(event) and @news_age < advice_ticks and @game.phase is not :over {
     if remarks.advice_after(event, @game) is some(advice) { return advice }
   }
