@@ -1,8 +1,7 @@
 # Notes
 
 ## Open questions about the spec
-- Should the advice warn of a wobble that was touched? Here it points out only those that can still
-  teach, so it says "Robin is riding" through the others, right up to a fall.
+None.
 
 ## Rules that must always hold
 1. The child gets better only by recovering from a wobble that I left alone. One that my hand
@@ -17,7 +16,8 @@
    time. The ground is what my paces add up to, and the rules on holding and on running out, below,
    say what that leaves out.
 8. The child steers by what they've learned for this lean at this speed.
-9. What the screen tells me, such as the longest solo, is what really happened.
+9. What the screen tells me, such as the longest solo, is what really happened. The advice never
+   says "Robin is riding" during a wobble.
 
 ## Other rules that a player would notice
 - A tick is a tenth of a second. A grab that's released before the next tick still counts as a
@@ -64,7 +64,9 @@
 - While the game is paused, time stands still, and keys can only resume or quit. In a window that's
   too small, time stands still too, and keys can only quit.
 - With NO_COLOR, or fewer than 256 colors, the picture is a silhouette with no park.
-- Advice about a wobble or a failed grab stays for two seconds, or until it's out of date.
+- The advice warns of a wobble in practice, and says so if it counts as touched and won't teach.
+  Advice about being winded, holding the seat or being out of reach comes first.
+- Advice about a finished wobble or a failed grab stays for two seconds, or until it's out of date.
 - The verdict blames fear only after five falls in practice, with confidence under 30% before the
   last fall.
 - After the ending, R starts a new child with the next seed. Nothing is saved.

@@ -66,6 +66,10 @@ These hold for any actions and any luck. Most of the claims are on `Game.act` an
 - The rules and the physics have no bad index, division or out-of-range value, short of a count or a
   distance growing past 2^56.
 
+**The advice**
+- It never begins "Robin is riding" during a wobble. In practice it then ends "Space grabs the
+  seat", unless you're out of reach, out of breath or already holding on.
+
 ## What's only tested
 - **The physics.** The proofs stop at the strength and the pushes that go into a tick. How those
   move the lean is only tested, except that more strength is proved never to leave a tipping bicycle

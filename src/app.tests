@@ -61,14 +61,15 @@ fn released(seed: Int = 1) -> App {
   app
 }
 
-test "a wobble is pointed out while it could still be a lesson" {
+test "a wobble is pointed out, along with whether it could still be a lesson" {
   var app = released()
   app.act(:nudge(:left))
   app.run(5)
-  expect app.advice().text.starts_with("A wobble!")
+  expect app.advice().text == "A wobble! Can Robin save it? Space grabs the seat."
   app.act(:nudge(:right))
   app.run(1)
-  expect app.game.wobble.is_under_way() and app.advice().text == "Robin is riding. Stay close."
+  expect app.game.wobble.is_under_way()
+  expect app.advice().text == "A wobble! You touched it, so it won't teach. Space grabs the seat."
 }
 
 test "the parent is told that a grab cost the lesson, for two seconds" {

@@ -94,7 +94,9 @@ fn riding_advice(state: Game) -> Advice {
     Advice { text: "You have the seat. Press X to let go." }
   } else if not state.parent.can_reach() {
     Advice { text: "Robin is out of reach. {how_to_catch_up(state.parent)}", tone: :warning }
-  } else if state.wobble.is_under_way() and not state.wobble.was_helped() {
+  } else if state.wobble.was_helped() {
+    Advice { text: "A wobble! You touched it, so it won't teach. Space grabs the seat." }
+  } else if state.wobble.is_under_way() {
     Advice { text: "A wobble! Can Robin save it? Space grabs the seat." }
   } else {
     Advice { text: "Robin is riding. Stay close." }
