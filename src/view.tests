@@ -1,5 +1,6 @@
 // A Session runs the view with no terminal.
 
+import random
 import ./parent
 
 type Player { state: App, session: ui.Session }
@@ -101,14 +102,44 @@ test "the ending gives a verdict and the totals, and only then does R start agai
   expect player.play("r").contains("2:00 pm") and player.state.game.falls == 0
 }
 
-// Each choice draws a whole frame, so thousands of them would run into the time limit.
+const game_keys = [" ", "x", left, right, up, down, "l", "\r", "p", "r"]
+
+// Each choice draws a whole frame, so a run of thousands is left to the one fixed case below.
 type Choices = List<u8> where it.size <= 500
 
 test "any keys can be pressed in a window of any size" (columns: u8, rows: u8, choices: Choices) {
-  keys = [" ", "x", left, right, up, down, "l", "\r", "p", "r"]
   var player = Player.new((Int(columns) / 2, Int(rows) / 6))
-  for choice in choices { _ = player.play(keys[choice % keys.size], 1) }
+  for choice in choices { _ = player.play(game_keys[choice % game_keys.size], 1) }
   expect not player.session.has_quit()
+}
+
+test "every frame is drawn through 5,000 keys of every kind, and Q then quits" {
+  set_time_limit(240s)
+
+  // Half of the keys are the game's own, so that the run gets through whole afternoons.
+  typable = typable_keys()
+  var rng = random.new(1), player = Player.new((123, 33))
+  var pressed = Set<Text>(), phases = List<Phase>()
+  for _ in 0..5000 {
+    key: Text = if rng.below(2) == 0 {
+      game_keys[rng.below(game_keys.size)]
+    } else {
+      typable[rng.below(typable.size)]
+    }
+
+    screen = player.play(key, 1)
+    expect screen.contains("Longest {gauges.seconds(player.state.game.solo.longest)}")
+    expect screen.contains("Q quit") and not player.session.has_quit()
+    pressed.add(key)
+    phases.push_unique(player.state.game.phase)
+  }
+
+  expect pressed.size == typable.size
+  expect [Phase.standing, :riding, :fallen(0), :dusk, :last_ride, :over].all(
+    phase => phases.has(phase)
+  )
+  _ = player.play("Q")
+  expect player.session.has_quit()
 }
 
 test "the header and the ending go on showing the longest solo after it has ended" {
