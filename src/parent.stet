@@ -31,7 +31,6 @@ pub proof fn steady_is_cheapest(mix: [Pace], steady: Pace) {
   claim mix.sum(pace => pace.breath_per_tick) <= mix.size * steady.breath_per_tick
 
   ground_has_a_price(mix)
-  prove every pace in mix { pace.breath_per_tick <= Pace.stand.breath_per_tick }
 }
 
 // From a walk upward, each 110 of speed costs 6 more breath, and standing is no better a bargain.
