@@ -53,8 +53,8 @@ None.
   a run 7 and a sprint 13. Holding takes 2 more.
 - Breath goes by the pace that's chosen, and a held bicycle takes a moment to reach it. So a parent
   who holds on and switches pace quickly can cover more ground than those paces add up to.
-- A parent who runs out can't go faster than a walk until 30% is back. The tick that winds them takes
-  only the breath that's left, which can be up to 14 less than it costs.
+- A parent who runs out can't go faster than a walk until 30% is back. The tick that winds them
+  takes only the breath that's left, which can be up to 14 less than it costs.
 - The gap is measured along the ride. A child who laps the parent is 144 m away as they pass, and
   after a fall the parent has all of that to cover.
 - After a fall, the parent jogs over, or walks for as long as they're out of breath. Getting up

@@ -67,8 +67,8 @@ These hold for any actions and any luck. Most of the claims are on `Game.act` an
   distance growing past 2^56.
 
 **The advice**
-- It never begins "Robin is riding" during a wobble. In practice it then ends "Space grabs the
-  seat", unless you're out of reach, out of breath or already holding on.
+- It never begins "Robin is riding" during a wobble. On a practice ride it then ends "Space grabs
+  the seat", unless you're out of reach, out of breath or already holding on.
 
 ## What's only tested
 - **The physics.** The proofs stop at the strength and the pushes that go into a tick. How those
@@ -80,8 +80,9 @@ These hold for any actions and any luck. Most of the claims are on `Game.act` an
   first parent succeeds in 706 of 1,000.
 - **The screen.** The proofs cover the game's numbers, and not how they're shown. Tests compare the
   readings with the game through whole afternoons, in the narrowest window. Others check that the
-  advice and the verdict are true, through many afternoons. The picture has example tests.
-  Most styles, and most of the child's lines, have none.
+  advice and the verdict are true, through many afternoons. One fixed run of 5,000 keys checks that
+  every frame is drawn. The picture has example tests. Most styles, and most of the child's lines,
+  have none.
 - **The keys, the timer and the options.** Tests run `main` on a simulated terminal, to see that the
   afternoon takes four minutes, and that `--seed` and the terminal's colors are obeyed. A script
   plays the built program for a moment on a real one. That a window that's too small stops time and
