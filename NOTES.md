@@ -9,7 +9,8 @@ None.
 2. A recovery improves only that lean at that speed, and the ones like it.
 3. I can grab or nudge the seat only when it's within arm's reach, and then I always can.
 4. The longest solo is the longest run of consecutive ticks ridden without a touch.
-5. Nothing that I press can help or hinder the last ride.
+5. Nothing that I press can help or hinder the last ride. No call and no choice of strength carries
+   into it.
 6. A fall costs confidence, and constant holding teaches the child to lean on my hand.
 7. I have one afternoon and limited breath, and teaching well in that time pays off. Switching
    between paces never saves breath over the steady pace that covers the same ground in the same
@@ -18,6 +19,10 @@ None.
 8. The child steers by what they've learned for this lean at this speed.
 9. What the screen tells me, such as the longest solo, is what really happened. The advice never
    says "Robin is riding" during a wobble.
+10. A call is never a touch, and never changes how the bicycle moves in a wobble that's already
+    under way.
+11. An afternoon in which I press none of S, F and 1 to 9 goes exactly as it did before those keys
+    were added.
 
 ## Other rules that a player would notice
 - A tick is a tenth of a second. A grab that's released before the next tick still counts as a
@@ -46,9 +51,28 @@ None.
   instant doesn't restart the three seconds of grace. After a long hold it takes six seconds of
   riding alone or standing to win them back, and the time spent on the ground doesn't count.
 - Reliance needn't show in calm riding, except in the meter and the child's words.
-- Only one nudge counts in a tick, and it doesn't move a seat that's being held.
+- Only the last nudge in a tick counts, and it doesn't move a seat that's being held.
+- The keys 1 to 9 set the nudge's strength at any time in practice, even after a fall, and from any
+  distance. That's free, and isn't a touch. Each step adds an eighth of strength 1, so 9 is twice as
+  hard. A nudge has the strength that was set when its arrow was pressed.
+- Each afternoon starts at strength 1, and the choice lasts through falls and stops. The rules on
+  reach, touches and help are the same at every strength.
+- On a practice ride, S calls "Slower!" and F calls "Faster!", which takes 40 breath at once. The
+  call waits ten ticks, and the child heeds it from the first tick after those that begins upright.
+  It lasts 100 ticks, and then until a tick begins upright.
+- A child who's heeding a call aims for 0.9 m/s less or more than otherwise, within 1 to 4.5 m/s,
+  and changes speed as gradually as ever. The opposite call replaces it once that is heeded.
+- S and F do nothing, and cost nothing, while a call is waiting. Nor does repeating the call that's
+  being heeded, even once it reads 0 s.
+- Any other call is refused, at no cost, for the first of these reasons: the parent is more than 5 m
+  behind; the parent is winded or has 40 breath or less; it's F and confidence is under 30%.
+- A call's time runs on while the bicycle is held. A fall, a stop or dusk ends any call.
+- In practice, the readings show the nudge's strength and each call, as waiting or with its seconds
+  left, rounded up. One that has had its 100 ticks reads 0 s until it ends.
+- The child answers a call on starting to heed it. The answer covers their other words for two
+  seconds, unless the call ends first.
 - A held bicycle goes at the parent's pace, and stops if the parent does. Otherwise the child pedals
-  at their own speed, which depends on the slope and on confidence.
+  at their own speed, which depends on the slope, on confidence and on any call that they're heeding.
 - Of a full breath of 1,000, a tick of standing gives back 12, and one of walking 5. A jog takes 1,
   a run 7 and a sprint 13. Holding takes 2 more.
 - Breath goes by the pace that's chosen, and a held bicycle takes a moment to reach it. So a parent
@@ -67,6 +91,9 @@ None.
 - The advice warns of a wobble in practice, and says so if it counts as touched and won't teach.
   Advice about being winded, holding the seat or being out of reach comes first.
 - Advice about a finished wobble or a failed grab stays for two seconds, or until it's out of date.
+- So does the reason for a refused call, which is never shown during a wobble. It's out of date for
+  good once that reason stops applying, the ride ends, a wobble ends or a grab or a nudge fails. A
+  jolt alone doesn't end it.
 - The verdict blames fear only after five falls in practice, with confidence under 30% before the
   last fall.
 - After the ending, R starts a new child with the next seed. Nothing is saved.
