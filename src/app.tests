@@ -220,3 +220,49 @@ test "help with one jolt is forgotten at the next" {
   app.finish_wobble(on_tick: 38)
   app.expect_slight_right_lesson()
 }
+
+const hard_right = Situation { side: :right, depth: :hard, tempo: :steady }
+
+// Robin has mastered a slight right lean, and the parent presses these keys after tick 115.
+fn after_mastering_slight_leans(actions: [Action]) -> App {
+  var app = started(82, until: 20)
+  app.act(:nudge(:right))
+  app.run(85)
+  expect app.game.child.skills.at(Situation { ..hard_right, depth: :slight }) == 100
+  expect app.game.child.skills.at(hard_right) == 15
+  app.run(10)
+  for action in actions { app.act(action) }
+  app
+}
+
+// Returns the furthest that the bicycle leans to the right, up to this tick.
+fn App.furthest_right(edit self, until: Int) -> Int {
+  var furthest = 0
+  while @game.ticks < until {
+    @tick()
+    furthest = max(furthest, @game.bike.lean)
+  }
+
+  furthest
+}
+
+test "the gentlest nudge starts no wobble once slight leans are mastered, even if 9 follows it" {
+  keys: List<List<Action>> = [[:nudge(:right)], [:nudge(:right), :set_strength(9)]]
+  var app = after_mastering_slight_leans(keys[each(0..2)])
+  expect app.furthest_right(until: 125) == 365
+}
+
+test "a nudge at 6 then starts a hard lean, which is a lesson" {
+  var app = after_mastering_slight_leans([:set_strength(6), :nudge(:right)])
+  expect app.furthest_right(until: 150) == 1554
+  app.finish_wobble(on_tick: 153)
+  expect app.game.child.skills.at(hard_right) == 49
+}
+
+test "a nudge at 9 ends in a fall, and the strength is still 9 once Robin is up" {
+  var app = after_mastering_slight_leans([:set_strength(9), :nudge(:right)])
+  while app.game.phase is :riding { app.tick() }
+  expect app.game.ticks == 132 and app.game.falls == 1
+  while app.game.phase is not :standing { app.tick() }
+  expect app.game.nudge_strength == 9
+}

@@ -12,7 +12,6 @@ import ./wobble { Sample, Wobble }
 
 pub const afternoon_ticks = 240 * ticks_per_second
 const ticks_to_get_up = 3 * ticks_per_second
-const nudge_roll = 160
 
 // How much the speed can change in a tick.
 const pushing_step = 20
@@ -20,6 +19,16 @@ const pedaling_step = 6
 
 // The child starts the last ride with a kick of their own.
 const kick_off_speed = 200
+
+pub type NudgeStrength = Int where 1 <= it <= 9
+pub data Nudge { side: Side, strength: NudgeStrength }
+
+const gentlest_nudge = 160
+
+// Each step of strength adds an eighth of the gentlest nudge.
+fn Nudge.roll(self) -> Roll {
+  @side.sign * (gentlest_nudge + (@strength - 1) * gentlest_nudge / 8)
+}
 
 pub type Phase =
   | standing
@@ -33,6 +42,7 @@ pub type Action =
   | grab
   | let_go
   | nudge(Side)
+  | set_strength(NudgeStrength)
   | speed_up
   | slow_down
   | end_practice
@@ -55,7 +65,9 @@ pub type Game {
   // Whether a hand has been on the seat since the last tick, however briefly.
   pub readonly is_touched: Bool = false,
   // The push that the next tick will apply. A key that repeats quickly doesn't push any harder.
-  pub readonly nudge: Side? = none,
+  pub readonly nudge: Nudge? = none,
+  // How hard the next nudge will be.
+  pub readonly nudge_strength: NudgeStrength = 1,
   // Whether a nudge has pushed against the way that the bicycle is still tipping. The hand may be
   // gone before the lean passes 4°, but the wobble that follows counts as touched.
   is_softened: Bool = false,
@@ -124,7 +136,7 @@ pub fn Game.act(edit self, action: Action) -> Event? {
     if old @parent.gap > arms_reach {
       identical(self, old self)
     } else if action is :nudge(side) {
-      @nudge == some(side)
+      @nudge == some(Nudge { side, strength: old @nudge_strength })
     } else {
       @parent.is_holding
     }
@@ -148,8 +160,17 @@ pub fn Game.act(edit self, action: Action) -> Event? {
   claim action is :grab | :let_go or @parent.is_holding == old @parent.is_holding
   claim action is :nudge(_) or @nudge == old @nudge
 
-  // **Hands off.** No key changes anything in the last ride, after it, or while the child is down.
-  claim if old @phase is :last_ride | :over | :fallen(_) { identical(self, old self) }
+  // **Hands off.** No key changes anything in the last ride or after it. While the child is down,
+  // only the nudge's strength can change.
+  claim if old @phase is :last_ride | :over { identical(self, old self) }
+  claim if old @phase is :fallen(_) and action is not :set_strength(_) { identical(self, old self) }
+
+  // **The nudge's strength** can be chosen at any time in practice, and that changes nothing else.
+  claim if action is :set_strength(chosen) and (old self).is_practicing() {
+    identical(self, Game { ..old self, nudge_strength: chosen })
+  } else {
+    @nudge_strength == old @nudge_strength or @phase is :dusk
+  }
 
   // Nor can one set it up: no key draws on the luck, and every child starts the same way.
   claim identical(@rng, old @rng)
@@ -163,6 +184,8 @@ pub fn Game.act(edit self, action: Action) -> Event? {
   claim if (old self).is_practicing() {
     (@phase is :dusk) == (old @phase is :standing and action is :end_practice)
   }
+
+  if action is :set_strength(chosen) and @is_practicing() { @nudge_strength = chosen }
 
   match @phase {
     :standing if action is :grab => @push_off()
@@ -194,11 +217,11 @@ fn Game.act_while_riding(edit self, action: Action) -> Event? {
       @parent.grab()
       @is_touched = true
     }
-    :nudge(side) => (@nudge, @is_touched) = (side, true)
+    :nudge(side) => (@nudge, @is_touched) = (Nudge { side, strength: @nudge_strength }, true)
     :let_go => @parent.let_go()
     :speed_up => @parent.speed_up()
     :slow_down => @parent.slow_down()
-    :end_practice | :start_last_ride => {}
+    :set_strength(_) | :end_practice | :start_last_ride => {}
   }
 
   none
@@ -415,18 +438,18 @@ spec fn is_unaided(stumble: Wobble) -> Bool {
   stumble.samples.size > 0 and every sample in stumble.samples { not sample.is_touched }
 }
 
-spec fn is_against(nudge: Side?, roll: Int) -> Bool {
-  (nudge is some(:left) and roll > 0) or (nudge is some(:right) and roll < 0)
+spec fn is_against(nudge: Nudge?, roll: Int) -> Bool {
+  (nudge?.side is some(:left) and roll > 0) or (nudge?.side is some(:right) and roll < 0)
 }
 
 spec fn is_same_way(roll: Int, other: Int) -> Bool {
   (roll > 0 and other > 0) or (roll < 0 and other < 0)
 }
 
-spec fn pushed(roll: Int, nudge: Side?, rider: Child) -> Int {
+spec fn pushed(roll: Int, nudge: Nudge?, rider: Child) -> Int {
   nudged = roll + match nudge {
-    some(:left) => -nudge_roll
-    some(:right) => nudge_roll
+    some(Nudge { side: :left, strength }) => -140 - 20 * strength
+    some(Nudge { side: :right, strength }) => 140 + 20 * strength
     none => 0
   }
 
@@ -472,6 +495,7 @@ fn Game.end_practice(edit self) {
   proved require @is_practicing()
 
   @bike.distance = 0
+  @nudge_strength = 1
   @stand_up(:dusk)
   @solo.record(false)
 }
@@ -508,7 +532,7 @@ fn Game.ride(edit self) -> Event? {
     if jolt is not none { (event, @is_softened) = (:jolted, false) }
 
     tipping = (jolt else last_roll).sign()
-    if @nudge is some(side) and side.sign == -tipping { @is_softened = true }
+    if @nudge is some(nudge) and nudge.side.sign == -tipping { @is_softened = true }
     if @bike.roll.sign() != tipping { @is_softened = false }
   }
 
@@ -543,13 +567,13 @@ fn Game.ride(edit self) -> Event? {
 }
 
 // Moves a bicycle that nobody is holding, and returns the jolt that it got, if any.
-fn coast(edit bicycle: Bike, rider: Child, nudge: Side?, edit rng: Rng) -> Roll? {
+fn coast(edit bicycle: Bike, rider: Child, nudge: Nudge?, edit rng: Rng) -> Roll? {
   stretch = Stretch.at(bicycle.distance)
   jolt = if is_upright(bicycle.lean) { stretch.jolt(edit rng) } else { none }
 
   // A jolt replaces the roll, so that two in a row can't add up to one that nobody could catch.
   if jolt is some(roll) { bicycle.roll = roll }
-  if nudge is some(side) { bicycle.push(side.sign * nudge_roll) }
+  if nudge is some(push) { bicycle.push(push.roll()) }
   bicycle.push(rider.sag())
   bicycle.approach_speed(rider.cruising_speed() + stretch.slope, pedaling_step)
   bicycle.advance(rider.strength(Situation.at(bicycle.lean, bicycle.speed)))

@@ -288,3 +288,35 @@ test "a parent who was winded at a fall jogs the rest of the way once 30% is bac
   _ = game.tick()
   expect gap > 5000 and game.parent.gap == gap - 260
 }
+
+test "each step of strength adds an eighth, so that 9 is twice as hard as 1" {
+  (strength, roll) = each((1, 160), (2, 180), (5, 240), (9, 320))
+  expect Nudge { side: :right, strength }.roll() == roll
+  expect Nudge { side: :left, strength }.roll() == -roll
+}
+
+test "choosing a strength is free from any distance, and lasts through a stop" {
+  var game = released_at(0)
+  game.parent.set_pace(:stand)
+  _ = game.run(3)
+  before = copy game
+  expect game.act(:set_strength(7)) is none
+  expect game.parent == before.parent and not game.is_touched
+  expect game.act(:nudge(:left)) == :out_of_reach
+
+  game.parent.stand_behind()
+  _ = game.act(:grab)
+  _ = game.run(20)
+  expect game.phase is :standing and game.nudge_strength == 7
+}
+
+test "a strength can be chosen while the child is down, but not at dusk" {
+  var game = released_at(3000)
+  expect game.next_event() == :fell
+  _ = game.act(:set_strength(4))
+  expect game.nudge_strength == 4
+
+  _ = game.run(afternoon_ticks)
+  _ = game.act(:set_strength(5))
+  expect game.phase is :dusk and game.nudge_strength == 1
+}

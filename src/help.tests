@@ -1,7 +1,7 @@
 // Checks which wobbles teach, against what the parent's hand really did to them.
 import random
 import ./bike { Side }
-import ./game { Action, Game }
+import ./game { Action, Game, NudgeStrength }
 
 data Outcome { deepest_lean: Int, is_lesson: Bool }
 
@@ -20,11 +20,13 @@ fn outcome(start: Game) -> Outcome? {
   none
 }
 
-// This knows nothing of the rule. It plays each moment twice, with a nudge and without.
-test "a wobble that would have gone further without a nudge never teaches" {
+// This knows nothing of the rule. It plays each moment twice, with a nudge and without, and
+// returns how many wobbles were softened before they had passed 4°.
+fn check_softened_wobbles(strength: NudgeStrength) -> Int {
   var softened = 0
   for seed in 0..1500 {
     var state = Game.new(seed)
+    _ = state.act(:set_strength(strength))
     _ = state.act(:grab)
     for _ in 0..15 { _ = state.tick() }
     _ = state.act(:let_go)
@@ -45,7 +47,18 @@ test "a wobble that would have gone further without a nudge never teaches" {
     }
   }
 
-  expect softened > 100  // That many were nudged before they had passed 4°.
+  softened
+}
+
+test "a wobble that would have gone further without a nudge never teaches" {
+  expect check_softened_wobbles(strength: 1) > 100
+}
+
+// There are fewer of these, since a harder nudge that early usually prevents the wobble altogether.
+test "nor does one that a harder nudge softened" {
+  var softened = 0
+  for strength in 2..=9 { softened += check_softened_wobbles(strength) }
+  expect softened > 20
 }
 
 // One tick, as an onlooker sees it. A direction is -1 for left, 1 for right, and 0 for neither.
@@ -71,7 +84,7 @@ fn watch_tick(edit state: Game, keys: [Action]) -> Seen {
   is_jolted = unnudged.tick() is :jolted
   was_tipping = if is_jolted { unnudged.bike.roll.sign() } else { state.bike.roll.sign() }
   (is_touched, is_held) = (state.is_touched, state.parent.is_holding)
-  nudge = state.nudge?.sign else 0
+  nudge = state.nudge?.side.sign else 0
   _ = state.tick()
   Seen {
     is_touched,
@@ -123,8 +136,9 @@ fn keep_up(state: Game) -> List<Action> {
 }
 
 // Checks each tick of an afternoon of random touches, and returns how many lessons it had.
-fn check_afternoon(seed: Int) -> Int {
+fn check_afternoon(seed: Int, strength: NudgeStrength) -> Int {
   var rng = random.new(seed), state = Game.new(seed), ride = List<Seen>()
+  _ = state.act(:set_strength(strength))
   while state.ticks < 2399 {
     // Most touches come before a wobble, where it's hardest to say what they did.
     var keys = keep_up(state)
@@ -143,6 +157,12 @@ fn check_afternoon(seed: Int) -> Int {
 
 test "under random touches, Robin learns from just the wobbles that had no help" {
   var lessons = 0
-  for seed in 0..100 { lessons += check_afternoon(seed) }
+  for seed in 0..100 { lessons += check_afternoon(seed, strength: 1) }
+  expect lessons > 1000
+}
+
+test "the same goes for harder nudges" {
+  var lessons = 0
+  for seed in 0..160 { lessons += check_afternoon(seed, strength: 2 + seed % 8) }
   expect lessons > 1000
 }

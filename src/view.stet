@@ -4,7 +4,7 @@ import extra/tui { Color, Key, Run, Style }
 import ./app { App }
 import ./bike { Bike, ticks_per_second }
 import ./cards
-import ./game { Action, Game, Phase }
+import ./game { Action, Game, NudgeStrength, Phase }
 import ./gauges
 import ./remarks { Tone }
 import ./scene
@@ -25,6 +25,12 @@ table action_for(key: Key) -> Action? {
   :char('l') or :char('L') => :end_practice
   :enter                   => :start_last_ride
   else                     => none
+}
+
+// The keys 1 to 9 choose the nudge's strength.
+fn strength_for(key: Key) -> Action? {
+  :char(typed) = key else return none
+  :set_strength(try NudgeStrength.of(try typed.to_digit(10)))
 }
 
 table color_of(tone: Tone) -> Color {
@@ -105,7 +111,7 @@ fn press(edit state: App, key: Key) -> Bool {
     :char('p') | :char('P') => state.is_paused = not state.is_paused
     :char('r') | :char('R') => state.play_again()
     :enter if state.is_paused => state.is_paused = false
-    else => state.act(action_for(key) else return false)
+    else => state.act(action_for(key) else strength_for(key) else return false)
   }
 
   true

@@ -38,9 +38,16 @@ test "Space takes the seat however often it repeats, and X lets go" {
 test "the arrows change the pace and nudge the seat" {
   var player = Player.new()
   _ = player.play(" x{up}{up}{down}{left}")
-  expect player.state.game.parent.pace is :run and player.state.game.nudge == :left
+  expect player.state.game.parent.pace is :run and player.state.game.nudge?.side == :left
   _ = player.play(right)
-  expect player.state.game.nudge == :right
+  expect player.state.game.nudge?.side == :right
+}
+
+test "the keys 1 to 9 set the nudge's strength, but 0 doesn't, and nor does any in a pause" {
+  var player = Player.new()
+  strength = each(1..=9)
+  _ = player.play("5{strength}0p7")
+  expect player.state.game.nudge_strength == strength
 }
 
 test "P pauses and resumes" {
@@ -209,9 +216,9 @@ fn typable_keys() -> List<Text> {
   keys.filter(key => key.lower_ascii() != "q")
 }
 
-fn Player.snapshot(self) -> (Bool, Phase, Int, parent.Parent, bike.Side?) {
+fn Player.snapshot(self) -> (Bool, Phase, Int, parent.Parent, game.Nudge?, Int) {
   now = @state.game
-  (@state.is_paused, now.phase, now.ticks, now.parent, now.nudge)
+  (@state.is_paused, now.phase, now.ticks, now.parent, now.nudge, now.nudge_strength)
 }
 
 test "in every phase, only Q does anything in a window that's too small" {
