@@ -10,6 +10,7 @@ pub type Level = Int where 0 <= it <= full
 // Comfort can bring confidence back to here, but only recoveries take it higher.
 const starting_confidence = 500
 pub const cost_of_fall = 200
+const confidence_to_go_faster = 300
 
 // The child starts to rely on a hand once it has been there for this many ticks.
 pub const grace_ticks = 3 * ticks_per_second
@@ -92,6 +93,8 @@ pub fn Child.sag(self) -> Int {
 
 // How fast the child pedals on level ground.
 pub fn Child.cruising_speed(self) -> Speed { 215 + 60 * @confidence / full }
+
+pub fn Child.dares_go_faster(self) -> Bool { @confidence >= confidence_to_go_faster }
 
 pub fn Child.is_settling_on_hand(self) -> Bool { @held_ticks >= grace_ticks }
 

@@ -3,6 +3,7 @@ must only panic explicitly
 
 import random { Rng }
 import ./bike { Bike, Roll, Side, Speed, is_upright, max_roll, ticks_per_second }
+import ./calls { Call, Calls }
 import ./child { Child, full, grace_ticks }
 import ./parent { Pace, Parent, arms_reach, closest_gap }
 import ./park { Stretch, lap_length }
@@ -43,13 +44,17 @@ pub type Action =
   | let_go
   | nudge(Side)
   | set_strength(NudgeStrength)
+  | call(Call)
   | speed_up
   | slow_down
   | end_practice
   | start_last_ride
 
+// Why a call can be refused. If several reasons apply, the first is the one that's given.
+pub type Refusal = out_of_earshot | no_breath | too_scared
+
 // Something that happened, for the screen to remark on.
-pub type Event = jolted | recovered(Situation) | steadied | fell | out_of_reach
+pub type Event = jolted | recovered(Situation) | steadied | fell | out_of_reach | refused(Refusal)
 
 pub type Game {
   pub readonly phase: Phase = :standing,
@@ -58,6 +63,7 @@ pub type Game {
   pub readonly bike: Bike = Bike {},
   pub readonly child: Child = Child.new(),
   pub readonly parent: Parent = Parent.new(),
+  pub readonly calls: Calls = Calls.new(),
   pub readonly wobble: Wobble = Wobble.new(),
   pub readonly solo: Solo = Solo.new(),
   pub readonly recoveries: Size = 0,
@@ -129,7 +135,9 @@ pub fn Game.act(edit self, action: Action) -> Event? {
       and @is_softened == old @is_softened
   }
 
-  claim @parent.breath == old @parent.breath and @parent.is_winded == old @parent.is_winded
+  // Only a call takes breath at once, and it never winds the parent.
+  claim action is :call(_) or @parent.breath == old @parent.breath
+  claim @parent.is_winded == old @parent.is_winded
 
   // **Arm's reach.** Within it a grab or a nudge always works, and beyond it neither does anything.
   claim if old @phase is :riding and action is :grab | :nudge(_) {
@@ -218,12 +226,26 @@ fn Game.act_while_riding(edit self, action: Action) -> Event? {
       @is_touched = true
     }
     :nudge(side) => (@nudge, @is_touched) = (Nudge { side, strength: @nudge_strength }, true)
+    :call(call) => return @call_out(call)
     :let_go => @parent.let_go()
     :speed_up => @parent.speed_up()
     :slow_down => @parent.slow_down()
     :set_strength(_) | :end_practice | :start_last_ride => {}
   }
 
+  none
+}
+
+fn Game.call_out(edit self, call: Call) -> Event? {
+  proved require @phase is :riding
+
+  if @calls.would_ignore(call) { return none }
+  if not @parent.can_be_heard() { return :refused(:out_of_earshot) }
+  if not @parent.has_breath_to_call() { return :refused(:no_breath) }
+  if call is :faster and not @child.dares_go_faster() { return :refused(:too_scared) }
+
+  @parent.call_out()
+  @calls.hear(call)
   none
 }
 
@@ -486,6 +508,7 @@ fn Game.stand_up(edit self, next: Phase) {
   @phase = next
   @bike = Bike { distance: @bike.distance }
   @wobble = Wobble.new()
+  @calls = Calls.new()
   @parent.stand_behind()
   (@nudge, @is_touched, @is_softened) = (none, false, false)
 }
@@ -522,13 +545,14 @@ fn Game.ride(edit self) -> Event? {
   was_touched = @is_touched
   was_wobbling = @wobble.is_under_way()
   var event: Event? = none
+  @calls.begin_tick(is_upright(@bike.lean))
   if @parent.is_holding {
     @bike.approach_speed(@parent.pace.speed, pushing_step)
     @bike.advance_held()
     @is_softened = false
   } else {
     last_roll = @bike.roll
-    jolt = coast(edit @bike, @child, @nudge, edit @rng)
+    jolt = coast(edit @bike, @child, @calls, @nudge, edit @rng)
     if jolt is not none { (event, @is_softened) = (:jolted, false) }
 
     tipping = (jolt else last_roll).sign()
@@ -558,6 +582,7 @@ fn Game.ride(edit self) -> Event? {
     if @bike.has_fallen() or @bike.distance >= lap_length { @phase = :over }
   } else if @bike.has_fallen() {
     @phase = :fallen(ticks_to_get_up)
+    @calls = Calls.new()
     @parent.set_pace(:jog)
   } else if @bike.speed == 0 {
     @stand_up(:standing)
@@ -567,7 +592,7 @@ fn Game.ride(edit self) -> Event? {
 }
 
 // Moves a bicycle that nobody is holding, and returns the jolt that it got, if any.
-fn coast(edit bicycle: Bike, rider: Child, nudge: Nudge?, edit rng: Rng) -> Roll? {
+fn coast(edit bicycle: Bike, rider: Child, called: Calls, nudge: Nudge?, edit rng: Rng) -> Roll? {
   stretch = Stretch.at(bicycle.distance)
   jolt = if is_upright(bicycle.lean) { stretch.jolt(edit rng) } else { none }
 
@@ -575,7 +600,7 @@ fn coast(edit bicycle: Bike, rider: Child, nudge: Nudge?, edit rng: Rng) -> Roll
   if jolt is some(roll) { bicycle.roll = roll }
   if nudge is some(push) { bicycle.push(push.roll()) }
   bicycle.push(rider.sag())
-  bicycle.approach_speed(rider.cruising_speed() + stretch.slope, pedaling_step)
+  bicycle.approach_speed(called.aim(rider.cruising_speed() + stretch.slope), pedaling_step)
   bicycle.advance(rider.strength(Situation.at(bicycle.lean, bicycle.speed)))
   jolt
 }

@@ -243,7 +243,7 @@ test "a child who's let go pedals at a speed that depends on the slope and on co
   var bicycle = Bike { speed: 260 }, rng = random.new(1)
   for _ in 0..40 {
     bicycle = Bike { speed: bicycle.speed, distance: Int(stretch) * park.stretch_length }
-    _ = coast(edit bicycle, rider, none, edit rng)
+    _ = coast(edit bicycle, rider, Calls.new(), none, edit rng)
   }
 
   expect bicycle.speed == speed - slower_by
@@ -319,4 +319,115 @@ test "a strength can be chosen while the child is down, but not at dusk" {
   _ = game.run(afternoon_ticks)
   _ = game.act(:set_strength(5))
   expect game.phase is :dusk and game.nudge_strength == 1
+}
+
+// The parent pushes off, lets go after 15 ticks, and does nothing more until this tick has passed.
+fn started(seed: Int, until: Int) -> Game {
+  var game = Game.new(seed)
+  _ = game.act(:grab)
+  _ = game.run(15)
+  _ = game.act(:let_go)
+  _ = game.run(until - 15)
+  game
+}
+
+test "a call of Slower waits a second, and then gives ten seconds of lessons at a slow speed" {
+  var game = started(267, until: 20)
+  expect game.parent.breath == 950
+  _ = game.act(:call(:slower))
+  expect game.parent.breath == 910
+
+  // Calls that are made while it's waiting or being heeded change nothing.
+  is_repeated = each(false, true)
+  var speeds = Map<Int, Int>(), lessons = List<(Int, Situation)>()
+  for tick in 21..=150 {
+    if game.tick() is :recovered(lesson) { lessons.push((tick, lesson)) }
+    speeds[tick] = game.bike.speed
+    if is_repeated and tick <= 129 { expect game.act(:call(:slower)) is none }
+    if is_repeated and tick == 25 { expect game.act(:call(:faster)) is none }
+  }
+
+  for (tick, speed) in [(30, 245), (31, 239), (45, 155), (130, 156), (131, 162)] {
+    expect speeds.get(tick) == speed
+  }
+
+  slow_left = Situation { side: :left, depth: :slight, tempo: :slow }
+  expect lessons == [(75, slow_left), (105, slow_left)]
+  expect game.parent.breath == 780 and game.solo.current == 134 and game.child.reliance == 0
+}
+
+test "a call of Faster gives a lesson at a fast speed" {
+  var game = started(15, until: 20)
+  _ = game.act(:call(:faster))
+  _ = game.run(11)
+  expect game.bike.speed == 251
+  _ = game.run(14)
+  expect game.bike.speed == 335
+  expect game.tick() == :recovered(Situation { side: :left, depth: :slight, tempo: :fast })
+}
+
+test "a call in a wobble isn't heeded until Robin has saved it" {
+  var game = started(2, until: 20)
+  _ = game.act(:nudge(:right))
+  _ = game.run(3)
+  expect not game.wobble.is_under_way()
+  _ = game.tick()
+  expect game.wobble.is_under_way()
+  _ = game.tick()
+
+  var silent = copy game
+  _ = game.act(:call(:faster))
+  for _ in 26..=51 {
+    expect game.tick() == silent.tick() and game.bike == silent.bike
+  }
+
+  expect game.child.skills.at(Situation { side: :right, depth: :slight, tempo: :steady }) == 34
+  expect game.bike.speed == 245
+  _ = game.tick()
+  expect game.bike.speed == 251 and game.solo.current == 31
+}
+
+test "a heeded call never takes Robin under 1 m/s or over 4.5" {
+  (stretch, call, confidence, speed) =
+    each((Stretch.climb, Call.slower, 500, 100), (Stretch.descent, Call.faster, 1000, 450))
+  var game = released_at(0)
+  while game.child.confidence < confidence { game.child.recover_alone(Situation.at(3000, 250)) }
+  _ = game.act(:call(call))
+  for _ in 0..60 {
+    game.bike = Bike { speed: game.bike.speed, distance: Int(stretch) * park.stretch_length }
+    _ = game.tick()
+  }
+
+  expect game.child.confidence == confidence and game.bike.speed == speed
+}
+
+test "a held bicycle goes at the parent's pace while the call's time runs on" {
+  var game = Game.new(1)
+  for action in [Action.grab, :call(:slower)] { _ = game.act(action) }
+  _ = game.run(110)
+  expect game.bike.speed == 260 and game.calls.heeded?.ticks_left == 0
+  _ = game.tick()
+  expect game.calls == Calls.new()
+}
+
+test "a fall, a stop or dusk ends both a heeded call and a waiting one" {
+  var game = Game.new(1)
+  for action in [Action.grab, :call(:slower)] { _ = game.act(action) }
+  _ = game.run(11)
+  game.bike.speed = 20
+  _ = game.act(:call(:faster))
+  expect game.calls.heeded is not none and game.calls.waiting is not none
+
+  ending = each(Phase.fallen(30), :standing, :dusk)
+  match ending {
+    :standing => game.parent.set_pace(:stand)
+    :dusk => game.ticks = afternoon_ticks - 1
+    else => {
+      _ = game.act(:let_go)
+      (game.bike.lean, game.bike.roll) = (3399, 500)
+    }
+  }
+
+  _ = game.tick()
+  expect game.phase == ending and game.calls == Calls.new()
 }

@@ -6,6 +6,7 @@ import ./bike { Speed }
 // Distances are in millimeters, from the parent to the seat.
 pub const arms_reach = 1000
 pub const closest_gap = 400
+const earshot = 5000
 
 pub const full_breath = 1000
 pub type Breath = Int where 0 <= it <= full_breath
@@ -15,6 +16,8 @@ const second_wind = 300
 
 // The extra breath that each tick takes when bent over the seat.
 const cost_of_stooping = 2
+
+const cost_of_call = 40
 
 pub table Pace | speed: Speed | breath_per_tick: Int {
   stand        | 0            | 12
@@ -67,6 +70,17 @@ pub fn Parent.grab(edit self) {
 }
 
 pub fn Parent.let_go(edit self) { @is_holding = false }
+
+pub fn Parent.can_be_heard(self) -> Bool { @gap <= earshot }
+
+// A call never takes the last of the breath.
+pub fn Parent.has_breath_to_call(self) -> Bool { not @is_winded and @breath > cost_of_call }
+
+pub fn Parent.call_out(edit self) {
+  proved require @has_breath_to_call()
+
+  @breath -= cost_of_call
+}
 
 pub fn Parent.set_pace(edit self, wanted: Pace) {
   @pace = if @is_winded and wanted is not :stand { :walk } else { wanted }

@@ -30,7 +30,7 @@ pub fn advice_after(event: Event, state: Game) -> Advice? {
       text: "You can't reach! {how_to_catch_up(state.parent)}",
       tone: :warning,
     }
-    :jolted | :fell => none
+    :jolted | :fell | :refused(_) => none
   }
 }
 
@@ -116,7 +116,7 @@ pub fn cry_at(event: Event, state: Game) -> Str? {
       startled_lines[state.solo.current % startled_lines.size]
     :recovered(lesson) if lesson.depth is not :slight =>
       proud_lines[state.recoveries % proud_lines.size]
-    :jolted | :recovered(_) | :steadied | :out_of_reach => none
+    :jolted | :recovered(_) | :steadied | :out_of_reach | :refused(_) => none
   }
 }
 

@@ -20,6 +20,8 @@ table action_for(key: Key) -> Action? {
   :char('x') or :char('X') => :let_go
   :left                    => :nudge(:left)
   :right                   => :nudge(:right)
+  :char('s') or :char('S') => :call(:slower)
+  :char('f') or :char('F') => :call(:faster)
   :up                      => :speed_up
   :down                    => :slow_down
   :char('l') or :char('L') => :end_practice

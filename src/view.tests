@@ -50,6 +50,13 @@ test "the keys 1 to 9 set the nudge's strength, but 0 doesn't, and nor does any 
   expect player.state.game.nudge_strength == strength
 }
 
+test "S and F call out, in either case" {
+  (key, words) = each(("s", "Slower!"), ("S", "Slower!"), ("f", "Faster!"), ("F", "Faster!"))
+  var player = Player.new()
+  _ = player.play(" {key}")
+  expect player.state.game.calls.waiting?.call.words == words
+}
+
 test "P pauses and resumes" {
   var player = Player.new()
   _ = player.play("p", 5)
