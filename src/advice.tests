@@ -5,7 +5,20 @@ import ./app { App }
 import ./game { Action }
 
 // Watches the game, and notes the tick on which each kind of wobble last ended.
-type Onlooker { app: App, now: Int = 0, saved_alone_at: Int? = none, helped_at: Int? = none }
+type Onlooker {
+  app: App,
+  now: Int = 0,
+  saved_alone_at: Int? = none,
+  helped_at: Int? = none,
+  // When a call last came to nothing.
+  unheard_at: Int? = none,
+}
+
+fn Onlooker.press(edit self, action: Action) {
+  before = @app.game.calls
+  @app.act(action)
+  if action is :call(_) and @app.game.calls == before { @unheard_at = @now }
+}
 
 fn Onlooker.tick(edit self) {
   before = copy @app.game
@@ -17,7 +30,7 @@ fn Onlooker.tick(edit self) {
   }
 }
 
-// A wobble is news for two seconds, or until there's another one to watch.
+// A wobble or a refusal is news for two seconds, or until there's another wobble to watch.
 fn Onlooker.is_news(self, ended_at: Int?) -> Bool {
   ended_at is some(tick) and @now - tick < 20 and not @app.game.wobble.is_under_way()
 }
@@ -27,10 +40,14 @@ fn Onlooker.is_true(self, sentence: Str) -> Bool {
   state = @app.game
   (you, is_riding) = (state.parent, state.phase is :riding)
   is_wobbling = state.bike.lean.abs() > 400
+  is_refused = is_riding and @is_news(@unheard_at)
   if sentence.starts_with("Robin saved a") { return @is_news(@saved_alone_at) }
   match sentence {
     "You touched the seat, so Robin didn't learn from that one" => @is_news(@helped_at)
     "You can't reach" | "Robin is out of reach" => is_riding and you.gap > 1000
+    "Robin can't hear you from here" => is_refused and you.gap > 5000
+    "You haven't the breath to call" => is_refused and (you.is_winded or you.breath <= 40)
+    "Robin is too scared to go faster" => is_refused and state.child.confidence < 300
     "Press ↑ to run faster" => @would_change_parent(:speed_up)
     "Keep running" => you.pace is :sprint
     "You're out of breath, and can only walk" => you.is_winded
@@ -74,17 +91,23 @@ const keys: List<Action> = [
   :start_last_ride,
 ]
 
-test "the advice is true after every key and every tick" {
-  seed = each(0..60)
+fn check_afternoon(seed: Int, choices: [Action]) {
   var rng = random.new(seed), onlooker = Onlooker { app: App.new(seed) }
   ticks_between_keys = 1 + seed % 6
   while onlooker.app.game.phase is not :over {
     onlooker.expect_true_advice()
     if rng.below(ticks_between_keys) == 0 {
-      onlooker.app.act(keys[rng.below(keys.size)])
+      onlooker.press(choices[rng.below(choices.size)])
       onlooker.expect_true_advice()
     }
 
     onlooker.tick()
   }
+}
+
+test "the advice is true after every key and every tick" { check_afternoon(each(0..60), keys) }
+
+test "it's still true with calls and harder nudges" {
+  more_keys: List<Action> = [:call(:slower), :call(:faster), :set_strength(1), :set_strength(6)]
+  check_afternoon(each(0..60), keys + more_keys)
 }

@@ -61,6 +61,9 @@ pub fn App.tick(edit self) {
     @remark_on(event)
   }
 
+  // A refusal that's out of date is forgotten, or a later call that succeeds could bring it back.
+  if @news is :refused(reason) and not remarks.is_worth_saying(reason, @game) { @news = none }
+
   // The child's last words stay on the screen.
   is_parting = @ticks_since_end >= speech_ticks
   if (is_parting or @speech_age >= ticks_between_chatter) and remarks.chatter(@game) is some(line) {
@@ -69,7 +72,8 @@ pub fn App.tick(edit self) {
 }
 
 fn App.remark_on(edit self, event: Event) {
-  (@news, @news_age) = (event, 0)
+  // A jolt has no advice of its own, and a refusal is still true after one.
+  if event is not :jolted or @news is not :refused(_) { (@news, @news_age) = (event, 0) }
   if remarks.cry_at(event, @game) is some(line) { @say(line) }
 }
 

@@ -266,3 +266,52 @@ test "a nudge at 9 ends in a fall, and the strength is still 9 once Robin is up"
   while app.game.phase is not :standing { app.tick() }
   expect app.game.nudge_strength == 9
 }
+
+const no_breath = "You haven't the breath to call."
+
+// The parent sprints with the seat held until there's too little breath for a call, and calls.
+fn refused_for_breath(seed: Int) -> App {
+  var app = App.new(seed)
+  for action in [Action.grab, :speed_up, :speed_up] { app.act(action) }
+  while not app.game.parent.is_winded { app.tick() }
+  app.run(20)
+  app.act(:call(:slower))
+  app
+}
+
+test "a refusal stays for two seconds, even through a jolt, but gives way to a wobble" {
+  var jolts_outlasted = 0, wobbles = 0
+  for seed in 0..100 {
+    var app = refused_for_breath(seed), has_wobbled = false
+    app.act(:let_go)
+    for age in 0..=20 {
+      has_wobbled = has_wobbled or app.game.wobble.is_under_way()
+      expect (app.advice().text == no_breath) == (age < 20 and not has_wobbled)
+
+      var ahead = copy app.game
+      if ahead.tick() is :jolted and not ahead.wobble.is_under_way() and age < 19 {
+        if not has_wobbled { jolts_outlasted += 1 }
+      }
+
+      app.tick()
+    }
+
+    if has_wobbled { wobbles += 1 }
+  }
+
+  expect jolts_outlasted > 10 and wobbles > 10
+}
+
+test "a refusal that went out of date doesn't come back when a call succeeds" {
+  var app = App.new(1)
+  app.act(:grab)
+  while app.game.parent.breath > 40 { app.tick() }
+  app.act(:call(:slower))
+  expect app.advice().text == no_breath
+
+  app.act(:slow_down)
+  app.tick()
+  expect app.advice().text != no_breath
+  app.act(:call(:slower))
+  expect app.game.parent.breath == 3 and app.advice().text != no_breath
+}

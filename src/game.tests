@@ -1,3 +1,5 @@
+import ./remarks
+
 fn Game.run(edit self, ticks: Int) -> List<Event> {
   var events = List<Event>()
   for _ in 0..ticks {
@@ -430,4 +432,61 @@ test "a fall, a stop or dusk ends both a heeded call and a waiting one" {
 
   _ = game.tick()
   expect game.phase == ending and game.calls == Calls.new()
+}
+
+// An upright ride, on which the parent has dropped this far behind and has this much breath.
+fn behind(gap: Int, breath: Int, is_winded: Bool = false) -> Game {
+  var game = released_at(0)
+  edit you = game.parent
+  while is_winded and not you.is_winded { you.follow(you.pace.speed) }
+  while you.breath != breath { you.follow(you.pace.speed + min(gap - you.gap, 240)) }
+  expect you.gap == gap and you.is_winded == is_winded
+  game
+}
+
+// Makes a call that has to be refused at no cost, and returns the advice.
+fn Game.refusal_of(edit self, call: Call) -> Text {
+  before = copy self
+  event = @act(:call(call)) else panic("it wasn't refused")
+  expect @parent == before.parent and @calls == before.calls
+  remarks.advice_after(event, self)?.text else panic("it got no advice")
+}
+
+fn Game.accepts(edit self, call: Call) -> Bool {
+  @act(:call(call)) is none and @calls.waiting?.call == call
+}
+
+test "a call carries for exactly 5 m, and that comes before being winded" {
+  call = each(Call.all)
+  var near = behind(gap: 5000, breath: 200)
+  var far = behind(gap: 5001, breath: 200, is_winded: each(false, true))
+  expect near.accepts(call)
+  expect far.refusal_of(call) == "Robin can't hear you from here."
+}
+
+test "a call needs more than 40 breath, and a parent who isn't winded" {
+  call = each(Call.all)
+  (breath, is_winded) = each((40, false), (200, true))
+  var able = behind(gap: 400, breath: 41), spent = behind(gap: 400, breath, is_winded)
+  expect able.accepts(call) and able.parent.breath == 1
+  expect spent.refusal_of(call) == "You haven't the breath to call."
+}
+
+test "a child with under 30% confidence will go slower, but not faster" {
+  var wary = released_at(0), scared = released_at(0), spent = behind(gap: 400, breath: 40)
+  wary.child.fall()
+  scared.child = taught([])
+  while scared.child.confidence < 299 { scared.child.ride(true) }
+  expect wary.child.confidence == 300 and wary.accepts(:faster)
+  expect scared.refusal_of(:faster) == "Robin is too scared to go faster."
+  expect scared.accepts(:slower)
+
+  spent.child = scared.child
+  expect spent.refusal_of(:faster) == "You haven't the breath to call."
+}
+
+test "a call that would do nothing isn't refused either" {
+  var game = behind(gap: 400, breath: 41)
+  expect game.accepts(:slower)
+  expect game.act(:call(each(Call.all))) is none and game.parent.breath == 1
 }

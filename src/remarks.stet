@@ -1,7 +1,7 @@
 // The words of the afternoon: advice for the player, and what the child calls out.
 import ./bike { ticks_per_second }
 import ./child { cost_of_fall }
-import ./game { Event, Game }
+import ./game { Event, Game, Refusal }
 import ./parent { Parent, full_breath }
 import ./skills { Situation }
 
@@ -30,7 +30,27 @@ pub fn advice_after(event: Event, state: Game) -> Advice? {
       text: "You can't reach! {how_to_catch_up(state.parent)}",
       tone: :warning,
     }
+    :refused(reason) if is_worth_saying(reason, state) => Advice {
+      text: explain(reason),
+      tone: :warning,
+    }
     :jolted | :fell | :refused(_) => none
+  }
+}
+
+table explain(reason: Refusal) -> Str {
+  :out_of_earshot => "Robin can't hear you from here."
+  :no_breath      => "You haven't the breath to call."
+  :too_scared     => "Robin is too scared to go faster."
+}
+
+// The reason for a refused call has to be true still, and mustn't hide a wobble's warning.
+pub fn is_worth_saying(reason: Refusal, state: Game) -> Bool {
+  if state.phase is not :riding or state.wobble.is_under_way() { return false }
+  match reason {
+    :out_of_earshot => not state.parent.can_be_heard()
+    :no_breath => not state.parent.has_breath_to_call()
+    :too_scared => not state.child.dares_go_faster()
   }
 }
 
