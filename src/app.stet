@@ -2,6 +2,7 @@
 must only panic explicitly
 
 import ./bike { ticks_per_second }
+import ./calls { heeded_ticks }
 import ./game { Action, Event, Game }
 import ./remarks { Advice }
 
@@ -97,5 +98,10 @@ pub fn App.advice(self) -> Advice {
 
 // What the child is saying now.
 pub fn App.speaking(self) -> Text? {
+  // The answer isn't kept with the other speech, so that it ends with its call, as it must at dusk.
+  if @game.calls.heeded is some(heeded) and heeded_ticks - heeded.ticks_left <= speech_ticks {
+    return remarks.answer_to(heeded.call)
+  }
+
   if @speech_age < speech_ticks { @speech } else { none }
 }

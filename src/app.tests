@@ -1,4 +1,5 @@
 import extra/tui { Frame }
+import ./calls { Call }
 import ./scene
 import ./skills { Situation }
 import ./teacher
@@ -314,4 +315,20 @@ test "a refusal that went out of date doesn't come back when a call succeeds" {
   expect app.advice().text != no_breath
   app.act(:call(:slower))
   expect app.game.parent.breath == 3 and app.advice().text != no_breath
+}
+
+test "Robin answers a call for two seconds, from the tick of heeding it" {
+  (seed, call, heeded_on, answer) =
+    each((267, Call.slower, 31, "Okay, slowing down!"), (2, Call.faster, 52, "Okay, speeding up!"))
+  var app = started(seed, until: 20)
+  if call is :faster {
+    app.act(:nudge(:right))  // The wobble holds the answer back.
+    app.run(5)
+  }
+
+  app.act(:call(call))
+  while app.game.ticks < 100 {
+    expect (app.speaking() == answer) == (heeded_on <= app.game.ticks < heeded_on + 20)
+    app.tick()
+  }
 }

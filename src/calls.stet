@@ -10,7 +10,7 @@ pub table Call | words: Str | change: Int {
 }
 
 const waiting_ticks = ticks_per_second
-const heeded_ticks = 10 * ticks_per_second
+pub const heeded_ticks = 10 * ticks_per_second
 
 // No call takes the child's aim outside these.
 const slowest_aim = 100

@@ -2,6 +2,7 @@
 import extra/term_ui as ui
 import extra/tui { Color, Run, Style }
 import ./bike { Bike, Side, falling_lean, is_upright, ticks_per_second }
+import ./calls { Calls }
 import ./child { full }
 import ./game { Game, afternoon_ticks }
 import ./parent { Pace, full_breath }
@@ -61,11 +62,10 @@ pub fn panel(state: Game) {
     ui.label("Robin", style: bold)
     meter("Confidence", state.child.confidence, full, :green)
     meter("Leans on you", state.child.reliance, full, :magenta)
-    ui.label("")
+    call_reading(state.calls)
     skill_grid(state)
     ui.label("")
     if state.is_practicing() { parent_readings(state) } else { lap_reading(state) }
-    ui.label("")
     if state.phase is :over { totals(state) } else { path_ahead(state.bike.distance) }
   })
 }
@@ -79,6 +79,17 @@ fn meter(title: Str, value: Int, limit: Int, color: Color) {
     Run { text: "░".repeat(width - filled), style: dim },
   ]
   ui.styled_text(runs, wraps: false)
+}
+
+// The row is blank if there's no call, and has room for two.
+fn call_reading(called: Calls) {
+  var parts = List<Text>()
+  if called.heeded is some(heeded) {
+    parts.push("{heeded.call.words} {heeded.ticks_left.ceil_div(ticks_per_second)} s")
+  }
+
+  if called.waiting is some(waiting) { parts.push("{waiting.call.words} waiting") }
+  ui.label(parts.join(", "), style: Style { color: :cyan })
 }
 
 // The columns are in the order of the lean gauge's zones. The present situation is highlighted.
@@ -133,12 +144,14 @@ fn parent_readings(state: Game) {
   reach = if you.is_holding { "held" } else if you.can_reach() { "in reach" } else { "too far" }
   style = Style { color: if you.can_reach() { :usual } else { :red } }
   ui.label("Seat         {decimeters / 10}.{decimeters % 10} m, {reach}", style: style)
+  ui.label("Nudge        strength {state.nudge_strength}")
 }
 
 fn lap_reading(state: Game) {
   ridden = min(state.bike.distance, lap_length)
   ui.label("Once around to the ice cream", style: bold)
   meter("{ridden / 1000} of {lap_length / 1000} m", ridden, lap_length, :cyan)
+  ui.label("")
 }
 
 fn totals(state: Game) {

@@ -62,6 +62,7 @@ fn expect_true_readings(state: Game) {
     meters = (F64((you.gap + 99) / 100) / 10.0).to_fixed(1)
     reach = if you.is_holding { "held" } else if you.gap <= 1000 { "in reach" } else { "too far" }
     expect shown[14] == "Seat {meters} m, {reach}"
+    expect shown[15] == "Nudge strength {state.nudge_strength}"
   } else {
     ridden = min(state.bike.distance, 144_000)
     expect shown[0].contains("Last ride")

@@ -1,5 +1,6 @@
 // The words of the afternoon: advice for the player, and what the child calls out.
 import ./bike { ticks_per_second }
+import ./calls { Call }
 import ./child { cost_of_fall }
 import ./game { Event, Game, Refusal }
 import ./parent { Parent, full_breath }
@@ -138,6 +139,11 @@ pub fn cry_at(event: Event, state: Game) -> Str? {
       proud_lines[state.recoveries % proud_lines.size]
     :jolted | :recovered(_) | :steadied | :out_of_reach | :refused(_) => none
   }
+}
+
+pub table answer_to(call: Call) -> Str {
+  :slower => "Okay, slowing down!"
+  :faster => "Okay, speeding up!"
 }
 
 // What the child says into a silence.

@@ -269,3 +269,58 @@ test "so does one that was softened before it began" {
   for _ in 21..=22 { expect player.play("", 1).contains(touched_warning) }
   expect player.play("", 1).contains("You touched the seat, so Robin didn't learn from that one.")
 }
+
+test "the readings show a call as waiting, and then with its seconds left" {
+  var player = Player.started(267, until: 20)
+  screen = player.play("s", 10)
+  expect screen.contains("Slower! waiting") and not screen.contains("Okay")
+  heeded = player.play("", 1)
+  expect heeded.contains("Slower! 10 s") and heeded.contains("“Okay, slowing down!”")
+  expect player.play("", 8).contains("Slower! 10 s") and player.play("", 1).contains("Slower! 9 s")
+  expect player.play("", 89).contains("Slower! 1 s") and player.play("", 1).contains("Slower! 0 s")
+  expect not player.play("", 1).contains("Slower!") and player.state.game.ticks == 131
+}
+
+test "the smallest window has room for two calls and the strength, with or without color" {
+  var player = Player.new((min_columns, min_rows))
+  player.state = App.new(1, has_color: each(true, false))
+  _ = player.play(" s", 11)
+  screen = player.play("f7")
+  for reading in [
+    "Slower! 10 s, Faster! waiting",
+    "Nudge        strength 7",
+    "Leans on you",
+    "0.4 m, held",
+    "then bends left",
+  ] {
+    expect screen.contains(reading)
+  }
+
+  expect not screen.contains("…")
+}
+
+// Stands until the afternoon is nearly over, and then holds on. It types the keys after this tick.
+fn Player.at_dusk(keys: Str, after: Int) -> Player {
+  var player = Player { state: App.new(267), session: ui.Session.new((min_columns, min_rows)) }
+  for _ in 0..2375 { player.state.tick() }
+  _ = player.play(" ", after - 2375)
+  _ = player.play(keys, 2399 - after)
+  player
+}
+
+test "no call or strength changes the last ride on the screen, or the next afternoon" {
+  (keys, after, reading) =
+    each(("9f", 2380, "Faster! 10 s"), ("9f", 2395, "Faster! waiting"), ("", 2380, "strength 1"))
+  var plain = Player.at_dusk("", after), meddling = Player.at_dusk(keys, after)
+  expect meddling.look().contains(reading)
+  expect meddling.play("", 1) == plain.play("", 1)
+  expect meddling.play("\r") == plain.play("\r") and plain.state.game.phase is :last_ride
+
+  during = each("", "sfSF123456789")
+  while plain.state.game.phase is :last_ride {
+    expect meddling.play(during, 1) == plain.play("", 1)
+    expect meddling.state.game.bike == plain.state.game.bike
+  }
+
+  expect meddling.play("r").contains("Nudge        strength 1")
+}
