@@ -6,7 +6,7 @@ const bold = Style { bold: true }
 
 // This opens the game, and is also what a pause shows.
 pub fn instructions() {
-  card("You Can Let Go Now", () => {
+  card("You Can Let Go Now", width: 70, padding: (2, 0), () => {
     ui.text(
       "You have one afternoon to teach Robin to ride. At six o'clock comes the last ride: "
         + "once around the park, with no hands."
@@ -19,7 +19,11 @@ pub fn instructions() {
       ui.label("Space  Push off, or grab the seat if it's within a meter")
       ui.label("X      Let go")
       ui.label("← →    Nudge the seat, to stop a wobble or to start one")
+      ui.label("1-9    Set how hard you nudge. Begin at 1, and nudge harder as")
+      ui.label("       the grid fills. Expect a fall from too hard a nudge")
       ui.label("↑ ↓    Change pace. Walk or stand to get your breath back")
+      ui.label("S F    Call “Slower!” or “Faster!” to practice another speed.")
+      ui.label("       It takes some breath, and Robin hears you within 5 m")
     })
 
     ui.label("Press Enter to play.", style: bold)
@@ -27,7 +31,7 @@ pub fn instructions() {
 }
 
 pub fn dusk() {
-  card("One last ride", () => {
+  card("One last ride", width: 66, padding: (2, 1), () => {
     ui.text(
       "The sun is going down, and you walk the bicycle back to the gate. The ice cream van "
         + "is one lap away."
@@ -37,6 +41,10 @@ pub fn dusk() {
   })
 }
 
-fn card(title: Str, children: fn()) {
-  ui.overlay(:center, width: :fixed(66), () => ui.panel(title, gap: 1, padding: (2, 1), children))
+fn card(title: Str, width: Size, padding: (Size, Size), children: fn()) {
+  ui.overlay(
+    :center,
+    width: :fixed(width),
+    () => ui.panel(title, gap: 1, padding: padding, children),
+  )
 }

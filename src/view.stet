@@ -76,11 +76,18 @@ fn draw(state: App) {
 
 fn keys_in(phase: Phase) -> List<(Str, Str)> {
   match phase {
-    :standing => [("Space", "push off"), ("L", "skip to the last ride")]
-    :riding => [("Space", "grab"), ("X", "let go"), ("←→", "nudge"), ("↑↓", "pace")]
+    :standing => [("Space", "push off"), ("1-9", "strength"), ("L", "skip to the last ride")]
+    :riding => [
+      ("Space", "grab"),
+      ("X", "let go"),
+      ("←→ 1-9", "nudge"),
+      ("↑↓", "pace"),
+      ("S/F", "call"),
+    ]
+    :fallen(_) => [("1-9", "strength")]
     :dusk => [("Enter", "start the last ride")]
     :over => [("R", "another afternoon")]
-    :fallen(_) | :last_ride => []
+    :last_ride => []
   }
 }
 
@@ -88,7 +95,9 @@ fn key_line(state: App) {
   keys: List<(Str, Str)> = if state.is_paused {
     [("Enter", "play")]
   } else {
-    keys_in(state.game.phase) + [("P", "pause, help")]
+    // The keys for practice leave no room to mention the help.
+    keys_in(state.game.phase)
+      + [("P", if state.game.is_practicing() { "pause" } else { "pause, help" })]
   }
 
   var runs = List<Run>()

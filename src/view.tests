@@ -101,6 +101,29 @@ test "a pause shows all of the instructions, even in the smallest window, and En
   expect not player.play("\r").contains("Press Enter")
 }
 
+test "the key line and the instructions give the keys for strength and calls, in full" {
+  var player = Player.new((min_columns, min_rows))
+  player.state = App.new(1, has_color: each(true, false))
+  expect player.look()
+    .contains(" Space push off  1-9 strength  L skip to the last ride  P pause  Q quit")
+  expect player.play(" ")
+    .contains(" Space grab  X let go  ←→ 1-9 nudge  ↑↓ pace  S/F call  P pause  Q quit")
+
+  screen = player.play("p")
+  for words in [
+    "╭ You Can Let Go Now",
+    "lean on you.",
+    "Begin at 1, and nudge harder as",
+    "the grid fills",
+    "Expect a fall from too hard a nudge",
+    "S F    Call “Slower!” or “Faster!”",
+    "╯",
+    "Enter play  Q quit",
+  ] {
+    expect screen.contains(words)
+  }
+}
+
 test "the last ride waits for Enter, whatever else is still being pressed" {
   var player = Player.new()
   expect player.play("lll x{left}{up}", 5).contains("One last ride")
@@ -116,7 +139,7 @@ test "the ending gives a verdict and the totals, and only then does R start agai
   expect player.play("r").contains("2:00 pm") and player.state.game.falls == 0
 }
 
-const game_keys = [" ", "x", left, right, up, down, "l", "\r", "p", "r"]
+const game_keys = [" ", "x", left, right, up, down, "l", "\r", "p", "r", "s", "f", "9"]
 
 // Each choice draws a whole frame, so a run of thousands is left to the one fixed case below.
 type Choices = List<u8> where it.size <= 500

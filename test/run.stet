@@ -29,6 +29,9 @@ fn play(columns: tui.Dimension, rows: tui.Dimension) {
   wait_for(terminal, edit screen, "Press Enter to play.")
   terminal.add("\r ".bytes)
   wait_for(terminal, edit screen, "0.4 m, held")
+  terminal.add("7s".bytes)
+  wait_for(terminal, edit screen, "strength 7")
+  wait_for(terminal, edit screen, "Okay, slowing down!")
   terminal.add("x".bytes)
   wait_for(terminal, edit screen, "in reach")
   terminal.add("q".bytes)
