@@ -44,9 +44,10 @@ pub fn Teacher.new(style: Style) -> Teacher {
   Teacher { style, decided: List.filled(reaction_ticks, List<Action>()) }
 }
 
-// Presses this tick's keys, and lets the tick pass.
-pub fn Teacher.step(edit self, edit state: Game) {
-  @decided.push(choose(@style, state))
+// Presses this tick's keys, and lets the tick pass. `more_keys` are decided on now, and take as
+// long to reach the hand as any others.
+pub fn Teacher.step(edit self, edit state: Game, more_keys: [Action] = []) {
+  @decided.push(choose(@style, state) + more_keys)
   for action in @decided.remove(0) { _ = state.act(action) }
 
   change = Int(wanted_pace(state)) - Int(state.parent.pace)
