@@ -3,7 +3,7 @@ must only panic explicitly
 
 import ./bike { ticks_per_second }
 import ./calls { heeded_ticks }
-import ./game { Action, Event, Game }
+import ./game { Action, Event, Game, Refusal }
 import ./remarks { Advice }
 
 const advice_ticks = 2 * ticks_per_second
@@ -87,6 +87,11 @@ pub fn App.advice(self) -> Advice {
   claim if @game.wobble.is_under_way() { not result.text.starts_with("Robin is riding") }
   claim if @game.wobble.is_under_way() and @game.phase is :riding and you.can_reach() {
     you.is_holding or you.is_winded or result.text.ends_with("Space grabs the seat.")
+  }
+
+  // Nor does a refused call take the warning's place.
+  claim if @game.wobble.is_under_way() {
+    every reason: Refusal { result.text != remarks.explain(reason) }
   }
 
   if @news is some(event) and @news_age < advice_ticks and @game.phase is not :over {

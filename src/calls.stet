@@ -53,6 +53,32 @@ fn count_down(edit countdown: Countdown?) {
 
 // The speed that the child aims for, given the one that they would aim for with no call.
 pub fn Calls.aim(self, usual: Speed) -> Speed {
+  claim result == match @heeded?.call {
+    some(:slower) => (usual - 90).clamp(100, 450)
+    some(:faster) => (usual + 90).clamp(100, 450)
+    none => usual
+  }
+
   heeded = @heeded else return usual
   (usual + heeded.call.change).clamp(slowest_aim, fastest_aim)
+}
+
+// What a tick does to the calls. A waiting one is heeded once its ticks have run out and a tick
+// begins upright. It then replaces any other, has the first of its 100 ticks, and ends the same
+// way.
+pub spec fn follows(now: Calls, earlier: Calls, began_upright: Bool) -> Bool {
+  if began_upright and earlier.waiting is some(Countdown { call, ticks_left: 0 }) {
+    now.waiting is none and now.heeded == some(Countdown { call, ticks_left: 99 })
+  } else if began_upright and earlier.heeded?.ticks_left == 0 {
+    is_a_tick_later(now.waiting, earlier.waiting) and now.heeded is none
+  } else {
+    is_a_tick_later(now.waiting, earlier.waiting) and is_a_tick_later(now.heeded, earlier.heeded)
+  }
+}
+
+spec fn is_a_tick_later(now: Countdown?, earlier: Countdown?) -> Bool {
+  was = earlier else return now is none
+  now is some(is_now)
+    and is_now.call == was.call
+    and is_now.ticks_left == max(was.ticks_left - 1, 0)
 }

@@ -3,7 +3,7 @@ must only panic explicitly
 
 import random { Rng }
 import ./bike { Bike, Roll, Side, Speed, is_upright, max_roll, ticks_per_second }
-import ./calls { Call, Calls }
+import ./calls { Call, Calls, Countdown, follows }
 import ./child { Child, full, grace_ticks }
 import ./parent { Pace, Parent, arms_reach, closest_gap }
 import ./park { Stretch, lap_length }
@@ -99,9 +99,14 @@ pub type Game {
   claim if @is_softened {
     @bike.roll != 0 and not is_unaided(@wobble) and @phase is :riding | :fallen(_)
   }
+  // **Nothing is carried over.** A call ends with its ride, and a chosen strength with the
+  // practice.
+  claim if @phase is not :riding { @calls.waiting is none and @calls.heeded is none }
+  claim if @phase is :dusk | :last_ride | :over { @nudge_strength == 1 }
 
 pub fn Game.new(seed: Int) -> Game {
   claim result.phase is :standing and result.ticks == 0 and result.solo.longest == 0
+  claim result.nudge_strength == 1
   claim every situation: Situation { result.child.skills.at(situation) == 0 }
 
   Game { rng: random.new(seed) }
@@ -149,6 +154,32 @@ pub fn Game.act(edit self, action: Action) -> Event? {
       @parent.is_holding
     }
   }
+
+  // **A call** is ignored, refused for the first reason that applies, or else starts to wait.
+  spec you = old @parent
+  claim if action is :call(call) {
+    if old @phase is not :riding
+        or (old @calls).waiting is not none
+        or (old @calls).heeded?.call == call {
+      result is none and identical(self, old self)
+    } else if you.gap > 5000 {
+      result is :refused(:out_of_earshot) and identical(self, old self)
+    } else if you.is_winded or you.breath <= 40 {
+      result is :refused(:no_breath) and identical(self, old self)
+    } else if call is :faster and old @child.confidence < 300 {
+      result is :refused(:too_scared) and identical(self, old self)
+    } else {
+      result is none
+        and @calls.waiting == some(Countdown { call, ticks_left: 10 })
+        and @parent.breath == you.breath - 40
+        and identical(self, Game { ..old self, calls: @calls, parent: @parent })
+    }
+  } else {
+    @calls.waiting == (old @calls).waiting
+  }
+
+  // No key changes what the child is heeding.
+  claim @calls.heeded == (old @calls).heeded
 
   // The pace changes a step at a time, as far as breath allows.
   spec fastest = if (old @parent).is_winded { Pace.walk } else { Pace.sprint }
@@ -321,6 +352,44 @@ pub fn Game.tick(edit self) -> Event? {
   claim before Bike.advance(bicycle, _) {
     is_upright(bicycle.lean) or bicycle.roll == pushed((old @bike).roll, old @nudge, old @child)
   }
+
+  // An upright bicycle gets them too, on top of any jolt, so a nudge is as hard as its strength
+  // says.
+  claim before Bike.advance(bicycle, _) {
+    if last Stretch.jolt returned some(jolt) {
+      bicycle.roll == pushed(jolt, old @nudge, old @child)
+    } else {
+      bicycle.roll == pushed((old @bike).roll, old @nudge, old @child)
+    }
+  }
+
+  // **Calls** move on once in each tick of a ride, held or not, and only the ride's end cuts in.
+  claim if @phase is :riding { follows(@calls, old @calls, is_upright((old @bike).lean)) }
+
+  // An unheld bicycle's speed moves gradually toward the child's aim, which no call can change in
+  // the middle of a wobble.
+  spec usual_speed = (old @child).cruising_speed() + Stretch.at((old @bike).distance).slope
+  claim if is_coasting and goes_on {
+    aim = if is_upright((old @bike).lean) {
+      @calls.aim(usual_speed)
+    } else {
+      (old @calls).aim(usual_speed)
+    }
+
+    @bike.speed == aim.clamp((old @bike).speed - 6, (old @bike).speed + 6)
+  }
+
+  claim if @phase is :riding and not is_upright((old @bike).lean) {
+    @calls.heeded?.call == (old @calls).heeded?.call
+  }
+
+  // A held one goes at the parent's pace, whatever was called.
+  claim if old @parent.is_holding and goes_on {
+    @bike.speed == (old @parent.pace).speed.clamp((old @bike).speed - 20, (old @bike).speed + 20)
+  }
+
+  // The chosen strength lasts through falls and stops.
+  claim if @is_practicing() { @nudge_strength == old @nudge_strength }
 
   // **The longest solo** is worked out from a true record of the ticks. Dusk adds a break to it.
   claim @solo.history
@@ -503,7 +572,8 @@ fn Game.help_up(edit self, ticks_left: Size) {
 }
 
 fn Game.stand_up(edit self, next: Phase) {
-  proved require next is :standing or (next is :dusk and @bike.distance == 0)
+  proved require next is :standing
+    or (next is :dusk and @bike.distance == 0 and @nudge_strength == 1)
 
   @phase = next
   @bike = Bike { distance: @bike.distance }

@@ -39,7 +39,7 @@ pub fn advice_after(event: Event, state: Game) -> Advice? {
   }
 }
 
-table explain(reason: Refusal) -> Str {
+pub table explain(reason: Refusal) -> Str {
   :out_of_earshot => "Robin can't hear you from here."
   :no_breath      => "You haven't the breath to call."
   :too_scared     => "Robin is too scared to go faster."
