@@ -1,7 +1,11 @@
 # Notes
 
 ## Open questions about the spec
-None.
+- Does rule 10 cover what a call's 40 breath leads to? A parent who calls while holding the seat,
+  with little breath left, is winded sooner, and the held bicycle then slows to their walk, even in
+  a wobble. The lean is the same, and a held wobble never teaches. For now that counts as the
+  parent's pace and not as the call, since the call's cost and the reasons to refuse one are given
+  exactly.
 
 ## Rules that must always hold
 1. The child gets better only by recovering from a wobble that I left alone. One that my hand
@@ -72,7 +76,8 @@ None.
 - The child answers a call on starting to heed it. The answer covers their other words for two
   seconds, unless the call ends first.
 - A held bicycle goes at the parent's pace, and stops if the parent does. Otherwise the child pedals
-  at their own speed, which depends on the slope, on confidence and on any call that they're heeding.
+  at their own speed, which depends on the slope, on confidence and on any call that they're
+  heeding.
 - Of a full breath of 1,000, a tick of standing gives back 12, and one of walking 5. A jog takes 1,
   a run 7 and a sprint 13. Holding takes 2 more.
 - Breath goes by the pace that's chosen, and a held bicycle takes a moment to reach it. So a parent

@@ -17,12 +17,18 @@ It needs a window of at least 72 by 20, and looks best in true color.
 | Space | Pushes off, or grabs the seat if it's within a meter. You hold on until you press X |
 | X | Lets go |
 | ← → | Nudges the seat, to stop a wobble or to start one that needs practice |
+| 1 to 9 | Sets how hard you nudge. 9 is twice as hard as 1 |
+| S, F | Calls "Slower!" or "Faster!" from within 5 m, which takes some breath |
 | ↑ ↓ | Changes your pace. Walking and standing bring your breath back |
 | L | Skips to the last ride, from a standstill |
 | P, Q | Pauses and shows the instructions, or quits |
 
 Watch the bar under the picture. If it slows down as it grows, Robin is saving the wobble. If it's
 still racing through the yellow, grab. The grid shows Robin's skill at each lean and speed.
+
+You can set up the wobbles that the grid lacks. Begin with nudges at 1, nudge harder as the grid
+fills, and expect a fall from too hard a nudge. To practice another speed, call out. Robin takes a
+second, finishes any wobble, and then rides slower or faster for ten seconds.
 
 ## What's proved
 These hold for any actions and any luck. Most of the claims are on `Game.act` and `Game.tick`.
@@ -56,6 +62,19 @@ These hold for any actions and any luck. Most of the claims are on `Game.act` an
   that's missing on the tick when you run out (see NOTES.md).
 - After a fall, the parent jogs over, or walks while out of breath, and then the child gets up.
 
+**Nudges and calls**
+- The nudge's strength starts at 1, and in practice only your choice changes it. Choosing one
+  changes nothing else. A nudge on an unheld seat pushes by the strength that was set when it was
+  made, with an eighth more for each step, up to the fastest that the bicycle can tip.
+- A call is ignored, refused or accepted just as NOTES.md says. One that's accepted takes 40 breath
+  and starts to wait, and changes nothing else, so it's never a touch. Any other changes nothing.
+- A call waits ten ticks and lasts 100, and is taken up or dropped only on a tick that begins
+  upright, unless the ride ends. So it never changes the speed that the child aims for during a
+  wobble.
+- An unheld bicycle's speed moves by up to 0.06 m/s a tick toward that aim, which a heeded call
+  moves by 0.9 m/s, within 1 to 4.5 m/s. A held one's moves toward your pace, whatever was called.
+- There's no call outside a practice ride, and from dusk on the strength is 1.
+
 **The afternoon**
 - The longest solo is the longest run of consecutive ticks ridden without a touch. The totals count
   each recovery and each fall once.
@@ -69,15 +88,20 @@ These hold for any actions and any luck. Most of the claims are on `Game.act` an
 **The advice**
 - It never begins "Robin is riding" during a wobble. On a practice ride it then ends "Space grabs
   the seat", unless you're out of reach, out of breath or already holding on.
+- It never gives the reason for a refused call during a wobble.
 
 ## What's only tested
 - **The physics.** The proofs stop at the strength and the pushes that go into a tick. How those
   move the lean is only tested, except that more strength is proved never to leave a tipping bicycle
-  further over. So are the jolts, the bicycle's speed, and the sizes of most gains and costs.
+  further over. So are the jolts, the child's usual speed, and the sizes of most gains and costs.
 - **The balance.** In the 100 afternoons with seeds 0 to 99, a simulated parent who catches only big
   wobbles succeeds in at least 70, and one who never lets go, catches everything or catches nothing
   succeeds in at most 5. Another hundred may give fewer than 70: measured on seeds 0 to 999, the
-  first parent succeeds in 706 of 1,000.
+  first parent succeeds in 706 of 1,000. One who also uses the nudge's strength and the calls well
+  succeeds in **929** of those 1,000, and the test asks for 880. The same parent, shoving at 9
+  whenever the bicycle is close, upright and nearly still, succeeds in at most 5 of the first 100.
+- **Playing without S, F or 1 to 9.** Six afternoons of random keys are compared, tick for tick,
+  with a fingerprint taken before those keys were added.
 - **The screen.** The proofs cover the game's numbers, and not how they're shown. Tests compare the
   readings with the game through whole afternoons, in the narrowest window. Others check that the
   advice and the verdict are true, through many afternoons. One fixed run of 5,000 keys checks that
@@ -95,10 +119,13 @@ In the drawing code, overflow and indexes are checked at run time where they are
 |-|-|
 | game | The afternoon, and the rules that join the parts below |
 | bike, child, parent, park | The physics, the two people and the path |
+| calls | When a call is heeded, for how long, and what it does to the child's speed |
 | wobble, skills, solo | What counts as a lesson, what it teaches, and the solo record |
 | main, view, app | The terminal, the keys and layout, and the state that only the screen needs |
 | gauges, cards, remarks | The readings and the words |
 | scene, scenery, camera, picture | The picture of the park |
 | teacher.tests, teaching.tests | The simulated parent, and the tests of the balance and the verdict |
+| coach.tests | The simulated parent who also uses strengths and calls, and that balance |
+| unchanged.tests | The fingerprints of afternoons without strengths or calls |
 | help.tests | The check of which wobbles teach against what the parent's hand did |
 | advice.tests | The check of each sentence of advice against the game |
