@@ -1,11 +1,10 @@
 # Notes
 
 ## Open questions about the spec
-- Does rule 10 cover what a call's 40 breath leads to? A parent who calls while holding the seat,
-  with little breath left, is winded sooner, and the held bicycle then slows to their walk, even in
-  a wobble. The lean is the same, and a held wobble never teaches. For now that counts as the
-  parent's pace and not as the call, since the call's cost and the reasons to refuse one are given
-  exactly.
+- Should T work in the last ride? It's asked for "whenever Robin has just saved a wobble alone", and
+  Robin saves wobbles there too. But confidence makes Robin steer harder, so a thumbs-up would help,
+  which rule 5 forbids. For now rule 5 wins: in the last ride T does nothing and gets no answer, and
+  the key line doesn't give it.
 
 ## Rules that must always hold
 1. The child gets better only by recovering from a wobble that I left alone. One that my hand
@@ -24,9 +23,13 @@
 9. What the screen tells me, such as the longest solo, is what really happened. The advice never
    says "Robin is riding" during a wobble.
 10. A call is never a touch, and never changes how the bicycle moves in a wobble that's already
-    under way.
-11. An afternoon in which I press none of S, F and 1 to 9 goes exactly as it did before those keys
-    were added.
+    under way. What its 40 breath leads to, such as being winded sooner, counts as my pace and not
+    as the call.
+11. An afternoon in which I never press T goes exactly as it did before that key was added. If I
+    press none of S, F and 1 to 9 either, it goes as it did before those were.
+12. A thumbs-up changes nothing in the game but confidence. It's never a touch, and teaches no
+    skill.
+13. Each save earns one thumbs-up at most, however often I press T.
 
 ## Other rules that a player would notice
 - A tick is a tenth of a second. A grab that's released before the next tick still counts as a
@@ -75,6 +78,14 @@
   left, rounded up. One that has had its 100 ticks reads 0 s until it ends.
 - The child answers a call on starting to heed it. The answer covers their other words for two
   seconds, unless the call ends first.
+- On a practice ride, T gives a thumbs-up for a wobble that the child has just saved alone. It adds
+  that save's confidence again at once: 15, 30 or 45 for a slight, hard or deep lean, up to the full
+  1,000. It takes no breath, and works from any distance, even while winded or holding the seat.
+- The chance of a thumbs-up begins with the tick of the save. It's gone for good once it's used, 20
+  more ticks have passed, another wobble begins or the ride ends. Any other T does nothing.
+- The child answers a thumbs-up with "You saw it!" for two seconds, even at full confidence. As with
+  any other cry, a newer one replaces it, and the answer to a call covers it. The advice stays.
+- While a thumbs-up would work, the key line gives T in place of P and Q, which still work.
 - A held bicycle goes at the parent's pace, and stops if the parent does. Otherwise the child pedals
   at their own speed, which depends on the slope, on confidence and on any call that they're
   heeding.
