@@ -1,4 +1,4 @@
-// Checks that an afternoon with no call and no choice of strength goes as it always has.
+// Checks that an afternoon without the newer keys goes as it did before they were added.
 import random
 import ./app { App }
 import ./game { Action }
@@ -17,10 +17,10 @@ const keys: List<Action> = [
 
 // Presses keys at random for an afternoon, and sums up every tick's numbers and words in one
 // number.
-fn fingerprint(seed: Int) -> Int {
+fn fingerprint(seed: Int, choices: [Action] = keys) -> Int {
   var rng = random.new(seed), app = App.new(seed), sum = 0
   while app.game.phase is not :over {
-    if rng.below(1 + seed % 6) == 0 { app.act(keys[rng.below(keys.size)]) }
+    if rng.below(1 + seed % 6) == 0 { app.act(choices[rng.below(choices.size)]) }
     app.tick()
 
     (now, robin, you) = (app.game, app.game.child, app.game.parent)
@@ -49,4 +49,19 @@ test fingerprint {
   3 => 716763563
   4 => 58849791
   5 => 311000240
+}
+
+fn fingerprint_with_calls(seed: Int) -> Int {
+  more_keys: List<Action> = [:call(:slower), :call(:faster), :set_strength(1), :set_strength(6)]
+  fingerprint(seed, keys + more_keys)
+}
+
+// These were recorded before the game had a thumbs-up.
+test fingerprint_with_calls {
+  6  => 307769777
+  7  => 806372382
+  8  => 438341718
+  9  => 38873867
+  10 => 671215290
+  11 => 603364376
 }
