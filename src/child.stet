@@ -7,7 +7,7 @@ import ./skills { Depth, Situation, Skills, is_similar, mastered }
 pub const full = 1000
 pub type Level = Int where 0 <= it <= full
 
-// Comfort can bring confidence back to here, but only recoveries take it higher.
+// Comfort can bring confidence back to here, but only recoveries and praise take it higher.
 const starting_confidence = 500
 pub const cost_of_fall = 200
 const confidence_to_go_faster = 300
@@ -143,8 +143,13 @@ pub fn Child.recover_alone(edit self, lesson: Situation) {
   }
 
   @skills.learn(lesson)
-  @confidence = min(@confidence + 15 * (Int(lesson.depth) + 1), full)
+  @take_pride(lesson.depth)
   @reliance = max(@reliance - 15, 0)
+}
+
+// Adds the confidence that a save is worth, which a thumbs-up does a second time.
+pub fn Child.take_pride(edit self, depth: Depth) {
+  @confidence = min(@confidence + 15 * (Int(depth) + 1), full)
 }
 
 pub fn Child.fall(edit self) {

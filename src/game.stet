@@ -7,7 +7,7 @@ import ./calls { Call, Calls, Countdown, follows }
 import ./child { Child, full, grace_ticks }
 import ./parent { Pace, Parent, arms_reach, closest_gap }
 import ./park { Stretch, lap_length }
-import ./skills { Situation, is_similar, mastered }
+import ./skills { Depth, Situation, is_similar, mastered }
 import ./solo { Solo }
 import ./wobble { Sample, Wobble }
 
@@ -31,6 +31,11 @@ fn Nudge.roll(self) -> Roll {
   @side.sign * (gentlest_nudge + (@strength - 1) * gentlest_nudge / 8)
 }
 
+// A save that can still get its thumbs-up. `age` counts the ticks that have passed since.
+data Save { depth: Depth, age: Size = 0 }
+
+const ticks_to_praise = 2 * ticks_per_second
+
 pub type Phase =
   | standing
   | riding
@@ -45,6 +50,7 @@ pub type Action =
   | nudge(Side)
   | set_strength(NudgeStrength)
   | call(Call)
+  | thumbs_up
   | speed_up
   | slow_down
   | end_practice
@@ -77,6 +83,7 @@ pub type Game {
   // Whether a nudge has pushed against the way that the bicycle is still tipping. The hand may be
   // gone before the lean passes 4°, but the wobble that follows counts as touched.
   is_softened: Bool = false,
+  fresh_save: Save? = none,
   rng: Rng,
 }
   // Every way of helping counts as a touch.
@@ -126,7 +133,8 @@ pub fn Game.has_made_it(self) -> Bool {
 
 pub fn Game.act(edit self, action: Action) -> Event? {
   // A key never teaches by itself, turns the clock back or hides a touch from the next tick.
-  claim @child == old @child and @wobble == old @wobble and @ticks == old @ticks
+  claim @child.skills == old @child.skills and @wobble == old @wobble and @ticks == old @ticks
+  claim action is :thumbs_up or @child == old @child
   claim @solo.longest == old @solo.longest
     and @recoveries == old @recoveries
     and @falls == old @falls
@@ -258,6 +266,7 @@ fn Game.act_while_riding(edit self, action: Action) -> Event? {
     }
     :nudge(side) => (@nudge, @is_touched) = (Nudge { side, strength: @nudge_strength }, true)
     :call(call) => return @call_out(call)
+    :thumbs_up => @give_thumbs_up()
     :let_go => @parent.let_go()
     :speed_up => @parent.speed_up()
     :slow_down => @parent.slow_down()
@@ -278,6 +287,10 @@ fn Game.call_out(edit self, call: Call) -> Event? {
   @parent.call_out()
   @calls.hear(call)
   none
+}
+
+fn Game.give_thumbs_up(edit self) {
+  if @fresh_save.take() is some(save) { @child.take_pride(save.depth) }
 }
 
 pub fn Game.tick(edit self) -> Event? {
@@ -579,6 +592,7 @@ fn Game.stand_up(edit self, next: Phase) {
   @bike = Bike { distance: @bike.distance }
   @wobble = Wobble.new()
   @calls = Calls.new()
+  @fresh_save = none
   @parent.stand_behind()
   (@nudge, @is_touched, @is_softened) = (none, false, false)
 }
@@ -635,11 +649,17 @@ fn Game.ride(edit self) -> Event? {
   @child.ride(was_touched)
   @solo.record(not was_touched and not @bike.has_fallen())
 
+  if edit @fresh_save is some(save) { save.age += 1 }
+  if @fresh_save?.age == ticks_to_praise or not is_upright(@bike.lean) { @fresh_save = none }
+
   sample = Sample { lean: @bike.lean, speed: @bike.speed, is_touched: was_touched or @is_softened }
   if @wobble.watch(sample) is some(lesson) {
     @child.recover_alone(lesson)
     @recoveries += 1
     event = :recovered(lesson)
+
+    // Confidence helps the child steer, so a thumbs-up in the last ride wouldn't be hands off.
+    if @phase is :riding { @fresh_save = Save { depth: lesson.depth } }
   } else if @bike.has_fallen() {
     @child.fall()
     @falls += 1

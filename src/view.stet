@@ -22,6 +22,7 @@ table action_for(key: Key) -> Action? {
   :right                   => :nudge(:right)
   :char('s') or :char('S') => :call(:slower)
   :char('f') or :char('F') => :call(:faster)
+  :char('t') or :char('T') => :thumbs_up
   :up                      => :speed_up
   :down                    => :slow_down
   :char('l') or :char('L') => :end_practice

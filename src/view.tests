@@ -347,3 +347,28 @@ test "no call or strength changes the last ride on the screen, or the next after
 
   expect meddling.play("r").contains("Nudge        strength 1")
 }
+
+// Nudges to the right after tick 20, and waits. Robin saves that wobble on tick 51.
+fn Player.nudged(until: Int) -> Player {
+  var player = Player.started(2, until: 20)
+  _ = player.play(right, until - 20)
+  player
+}
+
+test "T gives a thumbs-up, in either case" {
+  var player = Player.nudged(until: 51)
+  _ = player.play(each("t", "T"))
+  expect player.state.game.child.confidence == 530
+}
+
+test "T does nothing in a pause or a window that's too small, and the chance waits" {
+  var player = Player.nudged(until: 51)
+  if each(true, false) { player.state.is_paused = true } else { player.session.resize((40, 10)) }
+  _ = player.play("t", 30)
+  expect player.state.game.child.confidence == 515
+
+  player.state.is_paused = false
+  player.session.resize((min_columns, min_rows))
+  _ = player.play("t")
+  expect player.state.game.child.confidence == 530
+}
