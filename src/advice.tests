@@ -111,3 +111,8 @@ test "it's still true with calls and harder nudges" {
   more_keys: List<Action> = [:call(:slower), :call(:faster), :set_strength(1), :set_strength(6)]
   check_afternoon(each(0..60), keys + more_keys)
 }
+
+test "and with thumbs-ups" {
+  more_keys: List<Action> = [:call(:slower), :call(:faster), :thumbs_up, :thumbs_up]
+  check_afternoon(each(0..60), keys + more_keys)
+}

@@ -73,8 +73,10 @@ pub fn App.tick(edit self) {
 }
 
 fn App.remark_on(edit self, event: Event) {
-  // A jolt has no advice of its own, and a refusal is still true after one.
-  if event is not :jolted or @news is not :refused(_) { (@news, @news_age) = (event, 0) }
+  // Neither of these has advice of its own. Any advice is still true after a thumbs-up, and a
+  // refusal is after a jolt.
+  keeps_news = event is :praised or (event is :jolted and @news is :refused(_))
+  if not keeps_news { (@news, @news_age) = (event, 0) }
   if remarks.cry_at(event, @game) is some(line) { @say(line) }
 }
 

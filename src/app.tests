@@ -332,3 +332,57 @@ test "Robin answers a call for two seconds, from the tick of heeding it" {
     app.tick()
   }
 }
+
+const saw_it = "You saw it!"
+
+// Nudges to the right after tick 20, and waits. Robin saves that wobble on tick 51.
+fn nudged(until: Int) -> App {
+  var app = started(2, until: 20)
+  app.act(:nudge(:right))
+  app.run(until - 20)
+  app
+}
+
+test "Robin answers a thumbs-up for two seconds, however often T repeats" {
+  var app = nudged(until: 51)
+  for age in 0..=20 {
+    app.act(:thumbs_up)
+    expect (app.speaking() == saw_it) == (age < 20)
+    app.tick()
+  }
+}
+
+test "a thumbs-up leaves the advice as it was, and one that's too late gets no answer" {
+  tick = each(51, 70, 71)
+  var app = nudged(until: tick), silent = nudged(until: tick)
+  app.act(:thumbs_up)
+  expect app.speaking() == if tick < 71 { some(saw_it) } else { silent.speaking() }
+  for _ in 0..2 {
+    expect app.advice() == silent.advice()
+    app.tick()
+    silent.tick()
+  }
+}
+
+test "Robin answers a thumbs-up even at full confidence" {
+  var state = Game.new(1), parent = teacher.Teacher.new(:attentive), saves = 0
+  while state.child.confidence < 1000 or state.recoveries == saves {
+    saves = state.recoveries
+    parent.step(edit state)
+    expect state.is_practicing()
+  }
+
+  var app = App { ..App.new(1), game: state }
+  app.act(:thumbs_up)
+  expect app.speaking() == saw_it and app.game.child.confidence == 1000
+}
+
+test "the answer to a call covers the answer to a thumbs-up, as it does any other cry" {
+  var app = nudged(until: 25)
+  app.act(:call(:faster))
+  app.run(30)
+  app.act(:thumbs_up)
+  expect app.game.child.confidence == 530 and app.speaking() == "Okay, speeding up!"
+  app.run(17)
+  expect app.speaking() == saw_it
+}

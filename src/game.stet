@@ -60,7 +60,14 @@ pub type Action =
 pub type Refusal = out_of_earshot | no_breath | too_scared
 
 // Something that happened, for the screen to remark on.
-pub type Event = jolted | recovered(Situation) | steadied | fell | out_of_reach | refused(Refusal)
+pub type Event =
+  | jolted
+  | recovered(Situation)
+  | steadied
+  | fell
+  | out_of_reach
+  | refused(Refusal)
+  | praised
 
 pub type Game {
   pub readonly phase: Phase = :standing,
@@ -266,7 +273,7 @@ fn Game.act_while_riding(edit self, action: Action) -> Event? {
     }
     :nudge(side) => (@nudge, @is_touched) = (Nudge { side, strength: @nudge_strength }, true)
     :call(call) => return @call_out(call)
-    :thumbs_up => @give_thumbs_up()
+    :thumbs_up => return @give_thumbs_up()
     :let_go => @parent.let_go()
     :speed_up => @parent.speed_up()
     :slow_down => @parent.slow_down()
@@ -289,8 +296,10 @@ fn Game.call_out(edit self, call: Call) -> Event? {
   none
 }
 
-fn Game.give_thumbs_up(edit self) {
-  if @fresh_save.take() is some(save) { @child.take_pride(save.depth) }
+fn Game.give_thumbs_up(edit self) -> Event? {
+  save = try @fresh_save.take()
+  @child.take_pride(save.depth)
+  :praised
 }
 
 pub fn Game.tick(edit self) -> Event? {

@@ -35,7 +35,7 @@ pub fn advice_after(event: Event, state: Game) -> Advice? {
       text: explain(reason),
       tone: :warning,
     }
-    :jolted | :fell | :refused(_) => none
+    :jolted | :fell | :refused(_) | :praised => none
   }
 }
 
@@ -137,6 +137,7 @@ pub fn cry_at(event: Event, state: Game) -> Str? {
       startled_lines[state.solo.current % startled_lines.size]
     :recovered(lesson) if lesson.depth is not :slight =>
       proud_lines[state.recoveries % proud_lines.size]
+    :praised => "You saw it!"
     :jolted | :recovered(_) | :steadied | :out_of_reach | :refused(_) => none
   }
 }
