@@ -7,14 +7,18 @@ const bold = Style { bold: true }
 // This opens the game, and is also what a pause shows.
 pub fn instructions() {
   card("You Can Let Go Now", width: 70, padding: (2, 0), () => {
-    ui.text(
-      "You have one afternoon to teach Robin to ride. At six o'clock comes the last ride: "
-        + "once around the park, with no hands."
-    )
-    ui.text(
-      "Robin learns only from wobbles that you leave alone, and only for similar leans and "
-        + "speeds. But falls cost confidence, and constant holding teaches Robin to lean on you."
-    )
+    // The smallest window has no row to spare for a gap between these.
+    ui.column(() => {
+      ui.text(
+        "You have one afternoon to teach Robin to ride. At six o'clock comes the last ride: "
+          + "once around the park, with no hands."
+      )
+      ui.text(
+        "Robin learns only from wobbles that you leave alone, and only for similar leans and "
+          + "speeds. But falls cost confidence, and constant holding teaches Robin to lean on you."
+      )
+    })
+
     ui.column(() => {
       ui.label("Space  Push off, or grab the seat if it's within a meter")
       ui.label("X      Let go")
@@ -24,6 +28,7 @@ pub fn instructions() {
       ui.label("↑ ↓    Change pace. Walk or stand to get your breath back")
       ui.label("S F    Call “Slower!” or “Faster!” to practice another speed.")
       ui.label("       It takes some breath, and Robin hears you within 5 m")
+      ui.label("T      Give a thumbs-up just after a save, to add confidence")
     })
 
     ui.label("Press Enter to play.", style: bold)

@@ -138,6 +138,8 @@ pub fn Game.has_made_it(self) -> Bool {
   @phase is :over and not @bike.has_fallen()
 }
 
+pub fn Game.can_give_thumbs_up(self) -> Bool { @fresh_save is not none }
+
 pub fn Game.act(edit self, action: Action) -> Event? {
   // A key never teaches by itself, turns the clock back or hides a touch from the next tick.
   claim @child.skills == old @child.skills and @wobble == old @wobble and @ticks == old @ticks

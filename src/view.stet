@@ -94,15 +94,17 @@ fn keys_in(phase: Phase) -> List<(Str, Str)> {
 
 fn key_line(state: App) {
   keys: List<(Str, Str)> = if state.is_paused {
-    [("Enter", "play")]
+    [("Enter", "play"), ("Q", "quit")]
+  } else if state.game.can_give_thumbs_up() {
+    keys_in(state.game.phase) + [("T", "thumbs-up")]  // There's no room for P and Q as well.
   } else {
     // The keys for practice leave no room to mention the help.
     keys_in(state.game.phase)
-      + [("P", if state.game.is_practicing() { "pause" } else { "pause, help" })]
+      + [("P", if state.game.is_practicing() { "pause" } else { "pause, help" }), ("Q", "quit")]
   }
 
   var runs = List<Run>()
-  for (key, meaning) in keys + [("Q", "quit")] {
+  for (key, meaning) in keys {
     runs.push(Run { text: " {key}" })
     runs.push(Run { text: " {meaning} ", style: Style { dim: true } })
   }

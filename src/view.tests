@@ -139,7 +139,7 @@ test "the ending gives a verdict and the totals, and only then does R start agai
   expect player.play("r").contains("2:00 pm") and player.state.game.falls == 0
 }
 
-const game_keys = [" ", "x", left, right, up, down, "l", "\r", "p", "r", "s", "f", "9"]
+const game_keys = [" ", "x", left, right, up, down, "l", "\r", "p", "r", "s", "f", "9", "t"]
 
 // Each choice draws a whole frame, so a run of thousands is left to the one fixed case below.
 type Choices = List<u8> where it.size <= 500
@@ -166,7 +166,9 @@ test "every frame is drawn through 5,000 keys of every kind, and Q then quits" {
 
     screen = player.play(key, 1)
     expect screen.contains("Longest {gauges.seconds(player.state.game.solo.longest)}")
-    expect screen.contains("Q quit") and not player.session.has_quit()
+    gives_t = player.state.game.can_give_thumbs_up() and not player.state.is_paused
+    expect screen.contains("T thumbs-up") == gives_t and screen.contains("Q quit") != gives_t
+    expect not player.session.has_quit()
     pressed.add(key)
     phases.push_unique(player.state.game.phase)
   }
@@ -371,4 +373,66 @@ test "T does nothing in a pause or a window that's too small, and the chance wai
   player.session.resize((min_columns, min_rows))
   _ = player.play("t")
   expect player.state.game.child.confidence == 530
+}
+
+const riding_keys = " Space grab  X let go  ←→ 1-9 nudge  ↑↓ pace  S/F call "
+
+test "the key line gives T from the save until the thumbs-up, or until it's too late" {
+  var player = Player.nudged(until: 50)
+  expect player.look().contains("{riding_keys} P pause  Q quit")
+  expect player.play("", 1).contains("{riding_keys} T thumbs-up")
+  expect player.play("", 19).contains("{riding_keys} T thumbs-up")
+
+  is_given = each(true, false)
+  screen = if is_given { player.play("t") } else { player.play("", 1) }
+  expect screen.contains("{riding_keys} P pause  Q quit") and not screen.contains("thumbs-up")
+  expect screen.contains("“You saw it!”") == is_given
+}
+
+test "P and Q still work while the key line leaves them out" {
+  var player = Player.nudged(until: 51)
+  screen = player.play("p")
+  expect screen.contains("Enter play  Q quit") and not screen.contains("T thumbs-up")
+  expect player.play("p").contains("T thumbs-up")
+  _ = player.play("q")
+  expect player.session.has_quit()
+}
+
+test "T changes nothing on the screen in the last ride, where the key line never gives it" {
+  var plain = Player.at_dusk("", after: 2380), meddling = Player.at_dusk("", after: 2380)
+  expect meddling.play("", 1) == plain.play("", 1) and meddling.play("\r") == plain.play("\r")
+  while plain.state.game.phase is :last_ride {
+    screen = meddling.play("tT", 1)
+    expect screen == plain.play("", 1) and not screen.contains("thumbs-up")
+  }
+
+  expect plain.state.game.recoveries > 0
+}
+
+test "the instructions give T along with everything else, in the smallest window" {
+  var player = Player.new((min_columns, min_rows))
+  player.state = App.new(1, has_color: each(true, false))
+  screen = player.play("p")
+  for line in [
+    "╭ You Can Let Go Now",
+    "You have one afternoon to teach Robin to ride. At six o'clock",
+    "comes the last ride: once around the park, with no hands.",
+    "Robin learns only from wobbles that you leave alone, and only",
+    "for similar leans and speeds. But falls cost confidence, and",
+    "constant holding teaches Robin to lean on you.",
+    "Space  Push off, or grab the seat if it's within a meter",
+    "X      Let go",
+    "← →    Nudge the seat, to stop a wobble or to start one",
+    "1-9    Set how hard you nudge. Begin at 1, and nudge harder as",
+    "       the grid fills. Expect a fall from too hard a nudge",
+    "↑ ↓    Change pace. Walk or stand to get your breath back",
+    "S F    Call “Slower!” or “Faster!” to practice another speed.",
+    "       It takes some breath, and Robin hears you within 5 m",
+    "T      Give a thumbs-up just after a save, to add confidence",
+    "Press Enter to play.",
+    "╯",
+    "Enter play  Q quit",
+  ] {
+    expect screen.contains(line)
+  }
 }
