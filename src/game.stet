@@ -117,10 +117,14 @@ pub type Game {
   // practice.
   claim if @phase is not :riding { @calls.waiting is none and @calls.heeded is none }
   claim if @phase is :dusk | :last_ride | :over { @nudge_strength == 1 }
+  // **A thumbs-up** is possible only on a practice ride, between wobbles, and soon after a save.
+  claim if @fresh_save is some(save) {
+    @phase is :riding and is_upright(@bike.lean) and save.age < 20
+  }
 
 pub fn Game.new(seed: Int) -> Game {
   claim result.phase is :standing and result.ticks == 0 and result.solo.longest == 0
-  claim result.nudge_strength == 1
+  claim result.nudge_strength == 1 and not result.can_give_thumbs_up()
   claim every situation: Situation { result.child.skills.at(situation) == 0 }
 
   Game { rng: random.new(seed) }
@@ -197,6 +201,28 @@ pub fn Game.act(edit self, action: Action) -> Event? {
 
   // No key changes what the child is heeding.
   claim @calls.heeded == (old @calls).heeded
+
+  // **A thumbs-up** adds the save's confidence again, and uses up the chance. Any other does
+  // nothing, and no other key gives or takes a chance.
+  claim if action is not :thumbs_up {
+    result is not :praised and @fresh_save == old @fresh_save
+  } else if old @fresh_save is some(save) {
+    result is :praised
+      and @child.confidence == min(old @child.confidence + worth(save.depth), 1000)
+      and @fresh_save is none
+  } else {
+    result is none and identical(self, old self)
+  }
+
+  // It changes nothing but confidence, so it's no touch, no lesson and no cost in breath.
+  claim if action is :thumbs_up {
+    identical(self, Game { ..old self, child: @child, fresh_save: @fresh_save })
+      and @child.reliance == old @child.reliance
+      and @child.held_ticks == old @child.held_ticks
+  }
+
+  // No key costs any confidence.
+  claim @child.confidence >= old @child.confidence
 
   // The pace changes a step at a time, as far as breath allows.
   spec fastest = if (old @parent).is_winded { Pace.walk } else { Pace.sprint }
@@ -449,6 +475,23 @@ pub fn Game.tick(edit self) -> Event? {
     @child.confidence > old @child.confidence
   }
 
+  // **One thumbs-up for each save.** Only a save in practice gives the chance of one. It lasts
+  // until 20 more ticks have passed, another wobble begins or the ride ends, and never comes back.
+  claim if @phase is not :riding or not is_upright(@bike.lean) {
+    @fresh_save is none
+  } else if result is :recovered(lesson) {
+    @fresh_save == some(Save { depth: lesson.depth, age: 0 })
+  } else if old @fresh_save is some(save) and save.age + 1 < 20 {
+    @fresh_save == some(Save { depth: save.depth, age: save.age + 1 })
+  } else {
+    @fresh_save is none
+  }
+
+  // The save itself adds as much as its thumbs-up will.
+  claim if result is :recovered(lesson) {
+    @child.confidence == min(old @child.confidence + worth(lesson.depth), 1000)
+  }
+
   // **Constant holding** teaches reliance, and nothing but a touch does. Nudges count as holding.
   claim if old @is_touched {
     @child.held_ticks > old @child.held_ticks or @child.held_ticks >= grace_ticks
@@ -551,6 +594,14 @@ pub fn Game.tick(edit self) -> Event? {
 
 spec fn is_unaided(stumble: Wobble) -> Bool {
   stumble.samples.size > 0 and every sample in stumble.samples { not sample.is_touched }
+}
+
+spec fn worth(depth: Depth) -> Int {
+  match depth {
+    :slight => 15
+    :hard => 30
+    :deep => 45
+  }
 }
 
 spec fn is_against(nudge: Nudge?, roll: Int) -> Bool {
