@@ -59,8 +59,9 @@ pub fn Teacher.step(edit self, edit state: Game, more_keys: [Action] = []) {
   _ = state.tick()
 }
 
-pub fn play(style: Style, seed: Int) -> Game {
+// The parent also presses `more_keys` on every tick.
+pub fn play(style: Style, seed: Int, more_keys: [Action] = []) -> Game {
   var state = Game.new(seed), teacher = Teacher.new(style)
-  while state.phase is not :over { teacher.step(edit state) }
+  while state.phase is not :over { teacher.step(edit state, more_keys) }
   state
 }

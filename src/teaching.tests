@@ -1,14 +1,14 @@
 // Simulated parents play whole afternoons, to check that the game rewards what it's about.
 import ./remarks
-import ./game { Game }
+import ./game { Action, Game }
 import ./skills { Situation, mastered }
 import ./teacher { Style, Teacher, play }
 
 // Returns how many of 100 children ride the whole of the last lap.
-fn successes(style: Style) -> Int {
+fn successes(style: Style, more_keys: [Action] = []) -> Int {
   var count = 0
   for seed in 0..100 {
-    if play(style, seed).has_made_it() { count += 1 }
+    if play(style, seed, more_keys).has_made_it() { count += 1 }
   }
 
   count
@@ -24,6 +24,14 @@ test "catching too soon or too late does worse" {
 
 test "never letting go, catching everything and catching nothing all fail" {
   expect successes(each(Style.clinging, Style.anxious, Style.careless)) <= 5
+}
+
+test "a thumbs-up for every save doesn't make up for teaching badly" {
+  expect successes(each(Style.clinging, Style.anxious, Style.careless), [:thumbs_up]) <= 5
+}
+
+test "a parent who teaches well still succeeds with a thumbs-up for every save" {
+  expect successes(:attentive, [:thumbs_up]) >= 70
 }
 
 test "a parent who never lets go never drops the child, who then leans on the hand" {
