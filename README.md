@@ -19,6 +19,7 @@ It needs a window of at least 72 by 20, and looks best in true color.
 | ← → | Nudges the seat, to stop a wobble or to start one that needs practice |
 | 1 to 9 | Sets how hard you nudge. 9 is twice as hard as 1 |
 | S, F | Calls "Slower!" or "Faster!" from within 5 m, which takes some breath |
+| T | Gives a thumbs-up in practice, within two seconds of a wobble that Robin saved alone |
 | ↑ ↓ | Changes your pace. Walking and standing bring your breath back |
 | L | Skips to the last ride, from a standstill |
 | P, Q | Pauses and shows the instructions, or quits |
@@ -29,6 +30,10 @@ still racing through the yellow, grab. The grid shows Robin's skill at each lean
 You can set up the wobbles that the grid lacks. Begin with nudges at 1, nudge harder as the grid
 fills, and expect a fall from too hard a nudge. To practice another speed, call out. Robin takes a
 second, finishes any wobble, and then rides slower or faster for ten seconds.
+
+When Robin saves a wobble alone, a thumbs-up adds that save's confidence again. It's free, and works
+once for each save, from any distance. Give it before the next wobble begins or the ride ends. The
+key line shows T for as long as it would work. It does nothing in the last ride.
 
 ## What's proved
 These hold for any actions and any luck. Most of the claims are on `Game.act` and `Game.tick`.
@@ -45,8 +50,8 @@ These hold for any actions and any luck. Most of the claims are on `Game.act` an
   never lowers it, and a third of the skill, or half of either of the others, always raises it.
 
 **Confidence and reliance**
-- A fall lowers confidence, if there's any left, and nothing else does. Only recoveries take it past
-  half. A child who's being held never falls.
+- A fall lowers confidence, if there's any left, and nothing else does. Only recoveries and
+  thumbs-ups take it past half. A child who's being held never falls.
 - Holding on past three seconds raises reliance, up to its limit. Nothing but a touch raises it, and
   only a recovery lowers it. Letting go wins the three seconds back just a tick at a time.
 - From an eighth of full reliance, a push to the right is added on every unheld tick of a wobble.
@@ -75,6 +80,13 @@ These hold for any actions and any luck. Most of the claims are on `Game.act` an
   moves by 0.9 m/s, within 1 to 4.5 m/s. A held one's moves toward your pace, whatever was called.
 - There's no call outside a practice ride, and from dusk on the strength is 1.
 
+**The thumbs-up**
+- Each recovery on a practice ride gives the chance of one, and nothing else does. The chance lasts
+  until it's used, 20 more ticks have passed, another wobble begins or the ride ends. So no save
+  earns two, and there's none in the last ride.
+- With that chance, a thumbs-up always adds what a save of that lean does: 15, 30 or 45 confidence,
+  up to 1,000. It changes nothing else in the game. Without the chance, it changes nothing at all.
+
 **The afternoon**
 - The longest solo is the longest run of consecutive ticks ridden without a touch. The totals count
   each recovery and each fall once.
@@ -100,13 +112,16 @@ These hold for any actions and any luck. Most of the claims are on `Game.act` an
   first parent succeeds in 706 of 1,000. One who also uses the nudge's strength and the calls well
   succeeds in **929** of those 1,000, and the test asks for 880. The same parent, shoving at 9
   whenever the bicycle is close, upright and nearly still, succeeds in at most 5 of the first 100.
-- **Playing without S, F or 1 to 9.** Six afternoons of random keys are compared, tick for tick,
-  with a fingerprint taken before those keys were added.
+  With a thumbs-up for every save, the first four parents are tested against the same limits. The
+  last two were only measured: they then succeed in 934 of 1,000, and in 9 of 100.
+- **Playing without the newer keys.** Six afternoons of random keys are compared, tick for tick,
+  with a fingerprint taken before S, F and 1 to 9 were added. Six more use S, F and two strengths,
+  and are compared with one taken before T was.
 - **The screen.** The proofs cover the game's numbers, and not how they're shown. Tests compare the
   readings with the game through whole afternoons, in the narrowest window. Others check that the
   advice and the verdict are true, through many afternoons. One fixed run of 5,000 keys checks that
-  every frame is drawn. The picture has example tests. Most styles, and most of the child's lines,
-  have none.
+  every frame is drawn. The picture, the answer to a thumbs-up and T in the key line have example
+  tests. Most styles, and most of the child's lines, have none.
 - **The keys, the timer and the options.** Tests run `main` on a simulated terminal, to see that the
   afternoon takes four minutes, and that `--seed` and the terminal's colors are obeyed. A script
   plays the built program for a moment on a real one. That a window that's too small stops time and
@@ -126,6 +141,6 @@ In the drawing code, overflow and indexes are checked at run time where they are
 | scene, scenery, camera, picture | The picture of the park |
 | teacher.tests, teaching.tests | The simulated parent, and the tests of the balance and the verdict |
 | coach.tests | The simulated parent who also uses strengths and calls, and that balance |
-| unchanged.tests | The fingerprints of afternoons without strengths or calls |
+| unchanged.tests | The fingerprints of afternoons without the newer keys |
 | help.tests | The check of which wobbles teach against what the parent's hand did |
 | advice.tests | The check of each sentence of advice against the game |
