@@ -84,7 +84,8 @@
 - The chance of a thumbs-up begins with the tick of the save. It's gone for good once it's used, 20
   more ticks have passed, another wobble begins or the ride ends. Any other T does nothing.
 - The child answers a thumbs-up with "You saw it!" for two seconds, even at full confidence. As with
-  any other cry, a newer one replaces it, and the answer to a call covers it. The advice stays.
+  any other cry, a newer one replaces it, and the answer to a call covers it. A thumbs-up gets no
+  advice, so the advice about the save stays.
 - While a thumbs-up would work, the key line gives T in place of P and Q, which still work.
 - A held bicycle goes at the parent's pace, and stops if the parent does. Otherwise the child pedals
   at their own speed, which depends on the slope, on confidence and on any call that they're

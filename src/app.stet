@@ -73,8 +73,7 @@ pub fn App.tick(edit self) {
 }
 
 fn App.remark_on(edit self, event: Event) {
-  // Neither of these has advice of its own. Any advice is still true after a thumbs-up, and a
-  // refusal is after a jolt.
+  // A thumbs-up has no advice of its own. Nor has a jolt, and a refusal is still true after one.
   keeps_news = event is :praised or (event is :jolted and @news is :refused(_))
   if not keeps_news { (@news, @news_age) = (event, 0) }
   if remarks.cry_at(event, @game) is some(line) { @say(line) }
