@@ -36,76 +36,85 @@ once for each save, from any distance. Give it before the next wobble begins or 
 key line shows T for as long as it would work. It does nothing in the last ride.
 
 ## What's proved
-These hold for any actions and any luck. Most of the claims are on `Game.act` and `Game.tick`.
+These hold for any actions and any luck. They're about the game's own numbers, so the keys and the
+screen are only tested. Most of the claims are on `Game.act` and `Game.tick`.
+
+A *tick* is a tenth of a second, and a *jolt* is a bump from the path. A *wobble* is a lean of more
+than 4°, and a *save* is coming back from one that doesn't count as touched. *Reliance* is the
+"Leans on you" meter.
 
 **Learning**
-- A child starts with no skill. It changes only when the bicycle comes back to within 4° of upright,
-  from a wobble that doesn't count as touched, and every such recovery is a lesson.
-- A wobble counts as touched if any of its ticks had a touch, or if a nudge pushed against the
+- Robin starts with no skill. Every save is a lesson, and nothing else changes a skill.
+- A wobble counts as touched if you touch the seat during it. It also does if you nudged against the
   tipping that led to it, with no hold or new jolt in between. No other wobble does.
-- A lesson is for the wobble's deepest lean and the speed at that moment, sorted as NOTES.md says.
-  It improves that situation and similar ones, until they're mastered, and changes no others.
-- A bicycle that nobody holds is steered with the child's strength for its present lean and speed.
-  No other situation's skill affects that strength. More skill, more confidence or less reliance
-  never lowers it, and a third of the skill, or half of either of the others, always raises it.
+- A lesson is for the wobble's deepest lean, at the speed of that moment. It raises that cell of the
+  grid and the similar ones that NOTES.md describes, up to 100, and changes no others.
+- When you aren't holding on, Robin steers by the skill for the present lean and speed, and no
+  other. More skill, more confidence or less reliance never makes Robin steer more weakly. Robin
+  always steers harder after gaining 33 skill, gaining half of full confidence, or losing half of
+  full reliance.
 
 **Confidence and reliance**
-- A fall lowers confidence, if there's any left, and nothing else does. Only recoveries and
-  thumbs-ups take it past half. A child who's being held never falls.
+- A fall lowers confidence, if there's any left, and nothing else does. Only saves and thumbs-ups
+  take it past half. Robin never falls while you're holding on.
 - Holding on past three seconds raises reliance, up to its limit. Nothing but a touch raises it, and
-  only a recovery lowers it. Letting go wins the three seconds back just a tick at a time.
-- From an eighth of full reliance, a push to the right is added on every unheld tick of a wobble.
+  only a save lowers it. Letting go for an instant doesn't restart the three seconds.
+- Once reliance reaches an eighth, it adds a push to the right whenever Robin wobbles unheld.
 
 **The parent**
 - During a practice ride, a grab or a nudge is always accepted within a meter, and does nothing
-  beyond it. The gap to an unheld seat changes by the difference in speed, down to the closest gap.
+  beyond it. Once you've let go, the gap changes by the difference between Robin's speed and yours,
+  though you never overtake.
 - Going faster than a walk behind a moving bicycle uses breath, which comes back only at a walk or a
   standstill. With none left, you can only walk or stand until 30% is back.
-- Each tick of a ride changes breath by its pace's amount, stopping at empty and at full. Added up,
-  no mix of paces costs less than a steady pace that goes no further in the same time. That counts
-  the paces' own speeds, so it leaves out a held bicycle that's still slowing down, and the breath
-  that's missing on the tick when you run out (see NOTES.md).
-- After a fall, the parent jogs over, or walks while out of breath, and then the child gets up.
+- Each pace has a fixed cost in breath, and holding on adds to it. No mix of paces costs less than a
+  steady one that goes no further in the same time. That leaves out two things. A held bicycle is
+  slow to lose speed, so switching pace quickly while you hold on can save a lot of breath. And the
+  tick on which you run out takes only what's left.
+- After a fall, you jog over, or walk while you're out of breath, and then Robin gets up.
 
 **Nudges and calls**
 - The nudge's strength starts at 1, and in practice only your choice changes it. Choosing one
-  changes nothing else. A nudge on an unheld seat pushes by the strength that was set when it was
-  made, with an eighth more for each step, up to the fastest that the bicycle can tip.
+  changes nothing else.
+- A nudge on a seat that you aren't holding has the strength that was set when you made it. Each
+  step adds an eighth of strength 1, though there's a limit to how fast the bicycle can tip.
 - A call is ignored, refused or accepted just as NOTES.md says. One that's accepted takes 40 breath
   and starts to wait, and changes nothing else, so it's never a touch. Any other changes nothing.
-- A call waits ten ticks and lasts 100, and is taken up or dropped only on a tick that begins
-  upright, unless the ride ends. So it never changes the speed that the child aims for during a
-  wobble.
-- An unheld bicycle's speed moves by up to 0.06 m/s a tick toward that aim, which a heeded call
-  moves by 0.9 m/s, within 1 to 4.5 m/s. A held one's moves toward your pace, whatever was called.
-- There's no call outside a practice ride, and from dusk on the strength is 1.
+- Robin heeds a call after a second, for ten seconds, unless the ride ends or the opposite call
+  replaces it. Robin finishes any wobble before starting or stopping, so a call never changes the
+  speed that Robin aims for during one.
+- Heeding a call moves that aim by 0.9 m/s, within 1 to 4.5 m/s. The bicycle's speed follows by up
+  to 0.06 m/s a tick. While you hold on, it follows your pace instead, whatever was called.
+- No call outlasts its ride, and no choice of strength outlasts the practice.
 
 **The thumbs-up**
-- Each recovery on a practice ride gives the chance of one, and nothing else does. The chance lasts
-  until it's used, 20 more ticks have passed, another wobble begins or the ride ends. So no save
-  earns two, and there's none in the last ride.
+- Each save on a practice ride gives the chance of one, and nothing else does. The chance lasts
+  until it's used, two seconds have passed, another wobble begins or the ride ends. So no save earns
+  two, and there's none in the last ride.
 - With that chance, a thumbs-up always adds what a save of that lean does: 15, 30 or 45 confidence,
   up to 1,000. It changes nothing else in the game. Without the chance, it changes nothing at all.
 
 **The afternoon**
 - The longest solo is the longest run of consecutive ticks ridden without a touch. The totals count
-  each recovery and each fall once.
+  each save and each fall once.
 - Practice lasts 2,400 ticks, unless you skip the rest from a standstill. No tick or key changes
   the game while it's paused.
-- There's never a hand on the seat in the last ride. No key changes it, and nor does waiting for it.
-  It starts at the gate, gets further on every tick, and succeeds only after 144 m without a fall.
-- The rules and the physics have no bad index, division or out-of-range value, short of a count or a
-  distance growing past 2^56.
+- There's never a hand on the seat in the last ride. No key changes how it goes, and nor does how
+  long you wait to start it. It starts at the gate, gets further on every tick, and succeeds only
+  after 144 m without a fall.
+- The rules and the physics never use a bad index, divide by zero or overflow, unless a count or a
+  distance grows past 2^56.
 
-**The advice**
-- It never begins "Robin is riding" during a wobble. On a practice ride it then ends "Space grabs
-  the seat", unless you're out of reach, out of breath or already holding on.
-- It never gives the reason for a refused call during a wobble.
+**The advice during a wobble**
+- It never begins "Robin is riding", and never gives the reason for a refused call.
+- On a practice ride it ends "Space grabs the seat", unless you're out of reach, out of breath or
+  already holding on.
 
 ## What's only tested
-- **The physics.** The proofs stop at the strength and the pushes that go into a tick. How those
-  move the lean is only tested, except that more strength is proved never to leave a tipping bicycle
-  further over. So are the jolts, the child's usual speed, and the sizes of most gains and costs.
+- **The physics.** The proofs stop at how hard Robin steers and the pushes that go into a tick. How
+  those move the lean is only tested. So are the jolts, Robin's usual speed, and the sizes of most
+  gains and costs. One thing is proved: while a wobble grows, a tick of harder steering never leaves
+  the bicycle further over.
 - **The balance.** In the 100 afternoons with seeds 0 to 99, a simulated parent who catches only big
   wobbles succeeds in at least 70, and one who never lets go, catches everything or catches nothing
   succeeds in at most 5. Another hundred may give fewer than 70: measured on seeds 0 to 999, the
@@ -129,18 +138,14 @@ These hold for any actions and any luck. Most of the claims are on `Game.act` an
 
 In the drawing code, overflow and indexes are checked at run time where they aren't proved.
 
-## The files
-| In src/ | What they have |
-|-|-|
-| game | The afternoon, and the rules that join the parts below |
-| bike, child, parent, park | The physics, the two people and the path |
-| calls | When a call is heeded, for how long, and what it does to the child's speed |
-| wobble, skills, solo | What counts as a lesson, what it teaches, and the solo record |
-| main, view, app | The terminal, the keys and layout, and the state that only the screen needs |
-| gauges, cards, remarks | The readings and the words |
-| scene, scenery, camera, picture | The picture of the park |
-| teacher.tests, teaching.tests | The simulated parent, and the tests of the balance and the verdict |
-| coach.tests | The simulated parent who also uses strengths and calls, and that balance |
-| unchanged.tests | The fingerprints of afternoons without the newer keys |
-| help.tests | The check of which wobbles teach against what the parent's hand did |
-| advice.tests | The check of each sentence of advice against the game |
+## The files | In src/ | What they have | |-|-| | game | The afternoon, and the rules that join the
+parts below | | bike, child, parent, park | The physics, the two people and the path | | calls |
+When a call is heeded, for how long, and what it does to the child's speed | | wobble, skills, solo
+| What counts as a lesson, what it teaches, and the solo record | | main, view, app | The terminal,
+the keys and layout, and the state that only the screen needs | | gauges, cards, remarks | The
+readings and the words | | scene, scenery, camera, picture | The picture of the park | |
+teacher.tests, teaching.tests | The simulated parent, and the tests of the balance and the verdict |
+| coach.tests | The simulated parent who also uses strengths and calls, and that balance | |
+unchanged.tests | The fingerprints of afternoons without the newer keys | | help.tests | The check
+of which wobbles teach against what the parent's hand did | | advice.tests | The check of each
+sentence of advice against the game |
