@@ -53,3 +53,50 @@ These are known, and README.md or NOTES.md gives each of them.
   steady run covers 14.8 m for 360. It takes 20 key presses a second.
 - **Should T work in the last ride?** The ticket says "whenever", and rule 5 says that nothing can
   help that ride. It does nothing there, and it's still the open question in NOTES.md.
+
+## 2027-01-09, a second look, of 002f8b1
+The code is as it was for the review above, so its two bugs are still there.
+
+**Tried.** The built program with twelve terminal settings (NO_COLOR, 16 and 256 colors, true
+color, no TERM), function, keypad and Alt keys, piped input and output, windows of 72 by 300 and
+1,000 by 20, and slow and frozen terminals. I looked at both cards in the smallest window, and at
+the picture on each stretch of the path. In a scratch copy, parents who never catch a wobble but
+rest before dusk succeeded in at most 7 of 1,000 afternoons, so that's no shortcut. I also looked at
+rides that end on the finish line, and replayed fatal wobbles with the skill that the verdict asks
+for. The first two bugs below were seen in the built program.
+
+### Bugs
+1. **The verdict can blame a speed that had nothing to do with the fall.** With `--seed 10565`,
+   press Enter, and then Space and X within one tick. Robin falls after about 20 seconds. Once Robin
+   is up, wait ten seconds, and press L and Enter.
+   - **It did:** Robin falls at 100 m, and it says "Not today. Robin needed more big right leans at
+     a steady speed." But the grid marks the fast row for 13 of the wobble's 14 ticks, from 5° to
+     nearly 33°. The speed becomes steady only on the tick when Robin hits the ground.
+   - **Right:** "…at a fast speed", since the screen has to tell what really happened (NOTES.md
+     rule 9). Replayed from the wobble's first tick with every right lean at a steady speed
+     mastered, Robin still falls. With the fast ones mastered, Robin saves it. So the player is sent
+     to practice the wrong row.
+   - This isn't the first bug above: the skill that's blamed is 0 here, and not 100. For the
+     attentive parent on seeds 0 to 4,999, it happened in 34 of the 1,498 verdicts that name a speed.
+
+2. **README.md's tip on reading the bar is wrong** (minor). It says "If it slows down as it grows,
+   Robin is saving the wobble." With `--seed 853`, press Enter, then Space and X within one tick,
+   and watch from a solo of 12 s.
+   - **It did:** the bar slows on every tick up to 23°, from a cell a tick to about one in three
+     ticks. It never races through the yellow, which is the tip's sign to grab. Robin then falls.
+   - **Right:** a tip that doesn't call this a save. Of the attentive parent's 1,545 falls in the
+     last ride, the lean slowed at some point in every one, and all the way through the yellow in
+     539.
+
+3. **README.md's table of files is unreadable** (minor). Since 002f8b1, "The files" and all its rows
+   are run together as one paragraph that begins `## The files | In src/ |`. It was a table in
+   2d10892, and AGENTS.md sends newcomers to it.
+
+### For the owner to decide
+- **Should Robin cry "You said you'd hold on!" in the last ride?** The card before it has Robin say
+  "No holding. Not even a bit." With `--seed 2`, press Enter, L and Enter. It's the cry for every
+  failed last ride that follows a practice with no falls, so careful parents always get it.
+- **Should the afternoon go on while the terminal is frozen?** When it took no output for 15 seconds,
+  as on a stalled connection, 14 seconds of the ride passed unseen. A window that's too small stops
+  time. A slow terminal slows the game instead: in true color at 1 Mbit/s, it ran at two thirds of
+  its speed in 80 by 24, and at a fifth in 200 by 50.
