@@ -1,10 +1,10 @@
 // The words of the afternoon: advice for the player, and what the child calls out.
-import ./bike { ticks_per_second }
+import ./bike { Side, ticks_per_second }
 import ./calls { Call }
 import ./child { cost_of_fall }
 import ./game { Event, Game, Refusal }
 import ./parent { Parent, full_breath }
-import ./skills { Situation }
+import ./skills { Situation, Tempo }
 
 pub type Tone = plain | good | warning
 pub data Advice { text: Text, tone: Tone = :plain }
@@ -89,21 +89,39 @@ fn verdict(state: Game) -> Advice {
     }
   }
 
-  fall = Situation.at(state.bike.lean, state.bike.speed)
-
-  // The confidence that this fall cost can't be what caused it.
-  was_timid = state.child.confidence < timid - cost_of_fall
-  reason = if state.child.reliance > clingy {
-    "Robin leaned on a hand that wasn't there."
-  } else if state.falls > many_falls and was_timid {
-    "Too many falls left Robin stiff with fear."
-  } else if state.recoveries < few_recoveries {
-    "Robin needed more wobbles to save alone."
-  } else {
-    "Robin needed more big {fall.side} leans at a {fall.tempo} speed."
+  reason: Text = match blame_for_fall(state) {
+    :the_hand => "Robin leaned on a hand that wasn't there."
+    :fear => "Too many falls left Robin stiff with fear."
+    :few_saves => "Robin needed more wobbles to save alone."
+    :big_leans(side, tempo) => "Robin needed more big {side} leans at a {tempo} speed."
   }
 
   Advice { text: "Not today. {reason}", tone: :warning }
+}
+
+type Blame = the_hand | fear | few_saves | big_leans(Side, Tempo)
+
+fn blame_for_fall(state: Game) -> Blame {
+  // **No wasted practice.** The leans that it asks for are ones that Robin rode in this wobble,
+  // before hitting the ground, and hasn't mastered.
+  claim if result is :big_leans(side, tempo) {
+    any sample in state.wobble.samples {
+      ridden = Situation.at(sample.lean, sample.speed)
+      1400 < sample.lean.abs() < 3400
+        and ridden.side == side
+        and ridden.tempo == tempo
+        and state.child.skills.at(ridden) < 100
+    }
+  }
+
+  // The confidence that this fall cost can't be what caused it.
+  was_timid = state.child.confidence < timid - cost_of_fall
+  if state.child.reliance > clingy { return :the_hand }
+  if state.falls > many_falls and was_timid { return :fear }
+  if state.recoveries < few_recoveries { return :few_saves }
+
+  fall = Situation.at(state.bike.lean, state.bike.speed)
+  :big_leans(fall.side, fall.tempo)
 }
 
 fn riding_advice(state: Game) -> Advice {

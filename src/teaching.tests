@@ -1,7 +1,9 @@
 // Simulated parents play whole afternoons, to check that the game rewards what it's about.
 import ./remarks
+import ./bike { is_upright }
+import ./child { Child }
 import ./game { Action, Game }
-import ./skills { Situation, mastered }
+import ./skills { Situation, Tempo, mastered }
 import ./teacher { Style, Teacher, play }
 
 // Returns how many of 100 children ride the whole of the last lap.
@@ -54,15 +56,38 @@ test "fear isn't blamed for a fall when it was that fall that caused it" {
   expect remarks.standing_advice(state).text.starts_with("Not today. Robin needed more big")
 }
 
+// Works out the verdict on skill from the game just before the fall, and the wobble until then.
+fn verdict_on_skill(robin: Child, wobble: [Situation]) -> Text {
+  counted = wobble.filter(seen => seen.depth is :hard | :deep and robin.skills.at(seen) < mastered)
+  for candidate in counted {
+    ticks = counted.count(seen => seen.tempo == candidate.tempo)
+    if Tempo.all.all(tempo => counted.count(seen => seen.tempo == tempo) <= ticks) {
+      return "Robin needed more big {candidate.side} leans at a {candidate.tempo} speed."
+    }
+  }
+
+  if robin.confidence < 500 {
+    return "Robin knew the big leans, but was short of confidence."
+  }
+
+  "Robin knew the big leans, but couldn't hold this one."
+}
+
 test "whatever the verdict blames was already so before the fall" {
   var state = Game.new(each(0..100)), parent = Teacher.new(each(Style.all))
-  var before = copy state
+  var before = copy state, wobble = List<Situation>()
   while state.phase is not :over {
     before = state
+    if is_upright(state.bike.lean) {
+      wobble.clear()
+    } else {
+      wobble.push(Situation.at(state.bike.lean, state.bike.speed))
+    }
+
     parent.step(edit state)
   }
 
-  (robin, fall) = (before.child, Situation.at(state.bike.lean, state.bike.speed))
+  robin = before.child
   verdict = remarks.standing_advice(state).text
   expect verdict.starts_with("Not today. ") == state.bike.has_fallen()
   if verdict.strip_prefix("Not today. ") is some(reason) {
@@ -71,10 +96,7 @@ test "whatever the verdict blames was already so before the fall" {
       "Too many falls left Robin stiff with fear." =>
         expect robin.confidence < 300 and before.falls >= 5
       "Robin needed more wobbles to save alone." => expect before.recoveries < 15
-      else => {
-        expect reason == "Robin needed more big {fall.side} leans at a {fall.tempo} speed."
-        expect robin.skills.at(fall) < mastered
-      }
+      else => expect reason == verdict_on_skill(robin, wobble)
     }
   }
 }
