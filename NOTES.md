@@ -30,6 +30,8 @@
 12. A thumbs-up changes nothing in the game but confidence. It's never a touch, and teaches no
     skill.
 13. Each save earns one thumbs-up at most, however often I press T.
+14. The verdict never asks for leans that the child has mastered, or at a speed that the child
+    didn't ride them at in that wobble.
 
 ## Other rules that a player would notice
 - A tick is a tenth of a second. A grab that's released before the next tick still counts as a

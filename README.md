@@ -35,6 +35,13 @@ When Robin saves a wobble alone, a thumbs-up adds that save's confidence again. 
 once for each save, from any distance. Give it before the next wobble begins or the ride ends. The
 key line shows T for as long as it would work. It does nothing in the last ride.
 
+If Robin falls in the last ride, the verdict is a best guess at why. It looks first at leaning on
+your hand, then at fear, and then at too few wobbles saved alone. Otherwise it takes the ticks of
+the last wobble, apart from the fall's own, and counts those that end in a hard or deep lean where
+Robin's skill, for that lean and speed, is under 100. It names the speed with the most, and on a tie
+the one counted first. If no tick is counted, it says that Robin knew the big leans, but was short
+of confidence if that was under 500 before the fall, or else couldn't hold this one.
+
 ## What's proved
 These hold for any actions and any luck. They're about the game's own numbers, so the keys and the
 screen are only tested. Most of the claims are on `Game.act` and `Game.tick`.
@@ -109,6 +116,12 @@ than 4°, and a *save* is coming back from one that doesn't count as touched. *R
 - It never begins "Robin is riding", and never gives the reason for a refused call.
 - On a practice ride it ends "Space grabs the seat", unless you're out of reach, out of breath or
   already holding on.
+
+**The verdict**
+- If it asks for big leans, Robin rode one on that side and at that speed in the last wobble, before
+  hitting the ground, and hasn't mastered it. If it says that Robin knew the big leans, every one of
+  them in that wobble was mastered, apart from the fall's own. Which verdict comes first, which
+  speed has the most ticks, and the words themselves are only tested.
 
 ## What's only tested
 - **The physics.** The proofs stop at how hard Robin steers and the pushes that go into a tick. How

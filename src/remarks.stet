@@ -1,16 +1,17 @@
 // The words of the afternoon: advice for the player, and what the child calls out.
-import ./bike { Side, ticks_per_second }
+import ./bike { Side, falling_lean, ticks_per_second }
 import ./calls { Call }
 import ./child { cost_of_fall }
 import ./game { Event, Game, Refusal }
 import ./parent { Parent, full_breath }
-import ./skills { Situation, Tempo }
+import ./skills { Situation, Tempo, mastered }
 
 pub type Tone = plain | good | warning
 pub data Advice { text: Text, tone: Tone = :plain }
 
 // Levels of confidence and of reliance, and counts for a whole afternoon.
 const timid = 300
+const unsure = 500
 const bold = 750
 const clingy = 300
 const many_falls = 5
@@ -94,12 +95,14 @@ fn verdict(state: Game) -> Advice {
     :fear => "Too many falls left Robin stiff with fear."
     :few_saves => "Robin needed more wobbles to save alone."
     :big_leans(side, tempo) => "Robin needed more big {side} leans at a {tempo} speed."
+    :low_confidence => "Robin knew the big leans, but was short of confidence."
+    :this_wobble => "Robin knew the big leans, but couldn't hold this one."
   }
 
   Advice { text: "Not today. {reason}", tone: :warning }
 }
 
-type Blame = the_hand | fear | few_saves | big_leans(Side, Tempo)
+type Blame = the_hand | fear | few_saves | big_leans(Side, Tempo) | low_confidence | this_wobble
 
 fn blame_for_fall(state: Game) -> Blame {
   // **No wasted practice.** The leans that it asks for are ones that Robin rode in this wobble,
@@ -114,14 +117,31 @@ fn blame_for_fall(state: Game) -> Blame {
     }
   }
 
+  // Nor does it say that Robin knew the big leans unless all of those were mastered.
+  claim if result is :low_confidence | :this_wobble {
+    every sample in state.wobble.samples {
+      if 1400 < sample.lean.abs() < 3400 {
+        state.child.skills.at(Situation.at(sample.lean, sample.speed)) == 100
+      }
+    }
+  }
+
   // The confidence that this fall cost can't be what caused it.
   was_timid = state.child.confidence < timid - cost_of_fall
+  was_unsure = state.child.confidence < unsure - cost_of_fall
   if state.child.reliance > clingy { return :the_hand }
   if state.falls > many_falls and was_timid { return :fear }
   if state.recoveries < few_recoveries { return :few_saves }
 
-  fall = Situation.at(state.bike.lean, state.bike.speed)
-  :big_leans(fall.side, fall.tempo)
+  counted = state.wobble.samples
+    .filter(sample => sample.lean.abs() < falling_lean)
+    .map(sample => Situation.at(sample.lean, sample.speed))
+    .filter(ridden => ridden.depth is not :slight and state.child.skills.at(ridden) < mastered)
+
+  // On a tie, `max_by` gives the first.
+  commonest = counted.max_by(ridden => counted.count(other => other.tempo == ridden.tempo))
+  if commonest is some(ridden) { return :big_leans(ridden.side, ridden.tempo) }
+  if was_unsure { :low_confidence } else { :this_wobble }
 }
 
 fn riding_advice(state: Game) -> Advice {

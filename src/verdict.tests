@@ -19,12 +19,6 @@ test "it names the speed with the most big leans, whether or not that came last"
 }
 
 test "it doesn't ask for leans that Robin has mastered" {
-  keys = """
-    0:_ 10:x 11:→ 46:9→ 83:→ 123:7→ 213:1→ 252:7→ 269:2→ 323:1→ 368:8→ 381:↑ 389:↑ 395:↓ 421:↑
-    426:↓ 427:↓ 430:→ 432:↑ 441:↓ 485:_ 486:↓ 487:↓ 556:_ 566:x 668:1→ 681:↑ 686:↓ 713:6→ 749:↑
-    754:↓ 772:1→ 795:↑ 800:↓ 818:2→ 836:↑ 841:↓ 853:7→ 920:_ 1020:9x→ 1021:→ 1026:→ 1060:_x→
-    1061:→ 1099:_x→ 1100:→ 1138:_x→ 1139:→ 1177:l
-    """
-  expect ending(1650, keys)
+  expect ending(1650, replay.mastered_but_unsure)
     == (35, "Not today. Robin knew the big leans, but was short of confidence.")
 }

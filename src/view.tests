@@ -2,6 +2,7 @@
 
 import random
 import ./parent
+import ./replay
 
 type Player { state: App, session: ui.Session }
 
@@ -435,4 +436,10 @@ test "the instructions give T along with everything else, in the smallest window
   ] {
     expect screen.contains(line)
   }
+}
+
+test "the smallest window has room for the longest verdict" {
+  var player = Player.new((min_columns, min_rows))
+  player.state = replay.to_the_end(1650, replay.mastered_but_unsure)
+  expect player.look().contains("Not today. Robin knew the big leans, but was short of confidence.")
 }
