@@ -1,5 +1,7 @@
 // Checks README.md's tip on reading the bar against real wobbles.
+import ./game { Game }
 import ./replay
+import ./teacher { Style, Teacher }
 
 const readme: [u8] = embed "../README.md"
 
@@ -23,4 +25,69 @@ test "the tip says to grab a bar that slows all the way to halfway through the y
 
   expect tip().contains("Grab if it's still growing halfway through the yellow.")
   expect replay.keys(853, "0:_x 133:_ 200:x").game.falls == 0
+}
+
+// How far over the bicycle was on each tick of a wobble that nobody touched.
+data Bar { leans: List<Int>, has_fallen: Bool }
+
+fn Bar.slows(self) -> Bool {
+  for tick in 2..@leans.size {
+    if 0 < @leans[tick] - @leans[tick - 1] < @leans[tick - 1] - @leans[tick - 2] { return true }
+  }
+
+  false
+}
+
+fn Bar.shrinks(self) -> Bool { not @leans.is_sorted() }
+
+// Returns how many more ticks the wobble lasted once it had grown halfway through the yellow.
+fn Bar.ticks_past_halfway(self) -> Int? {
+  @leans.size - 1 - try @leans.find_where(lean => lean >= 1900)
+}
+
+// The wobbles that every kind of parent left alone, in practice and in the last ride.
+fn untouched_bars() -> List<Bar> {
+  var bars = List<Bar>()
+  for style in Style.all {
+    for seed in 0..100 {
+      var state = Game.new(seed), parent = Teacher.new(style)
+      while state.phase is not :over {
+        (wobble, saves, falls) = (copy state.wobble, state.recoveries, state.falls)
+        parent.step(edit state)
+        has_fallen = state.falls > falls
+        if state.recoveries > saves or (has_fallen and not wobble.was_helped()) {
+          bars.push(Bar { leans: wobble.samples.map(sample => sample.lean.abs()), has_fallen })
+        }
+      }
+    }
+  }
+
+  bars
+}
+
+fn percent_saved(bars: [Bar]) -> Int { 100 * bars.count(bar => not bar.has_fallen) / bars.size }
+
+// A sentence that isn't listed here counts as false.
+fn is_true(sentence: Str, bars: [Bar]) -> Bool {
+  match sentence {
+    "Watch the bar under the picture" | "The grid shows Robin's skill at each lean and speed" =>
+      true
+    "If it slows down as it grows, Robin is saving the wobble" =>
+      percent_saved(bars.filter(bar => bar.slows())) >= 99
+    "A bar that slows as it grows can still end in a fall" =>
+      bars.any(bar => bar.slows() and bar.has_fallen)
+    "One that's shrinking is almost always being saved" =>
+      percent_saved(bars.filter(bar => bar.shrinks())) >= 99
+
+    // Every fall gives that sign, with the three ticks that it takes to react.
+    "Grab if it's still growing halfway through the yellow" =>
+      bars.all(bar => not bar.has_fallen or (bar.ticks_past_halfway() is some(left) and left >= 3))
+    else => false
+  }
+}
+
+test "every sentence of the tip is true of the wobbles in many afternoons" {
+  (words, bars) = (tip(), untouched_bars())
+  sentences = words.split('.').map(sentence => sentence.trim())
+  expect sentences.filter(sentence => not sentence.is_empty() and not is_true(sentence, bars)) == []
 }
