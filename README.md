@@ -24,8 +24,9 @@ It needs a window of at least 72 by 20, and looks best in true color.
 | L | Skips to the last ride, from a standstill |
 | P, Q | Pauses and shows the instructions, or quits |
 
-Watch the bar under the picture. If it slows down as it grows, Robin is saving the wobble. If it's
-still racing through the yellow, grab. The grid shows Robin's skill at each lean and speed.
+Watch the bar under the picture. A bar that slows as it grows can still end in a fall. One that's
+shrinking is almost always being saved. Grab if it's still growing halfway through the yellow. The
+grid shows Robin's skill at each lean and speed.
 
 You can set up the wobbles that the grid lacks. Begin with nudges at 1, nudge harder as the grid
 fills, and expect a fall from too hard a nudge. To practice another speed, call out. Robin takes a
@@ -144,6 +145,8 @@ than 4°, and a *save* is coming back from one that doesn't count as touched. *R
   advice and the verdict are true, through many afternoons. One fixed run of 5,000 keys checks that
   every frame is drawn. The picture, the answer to a thumbs-up and T in the key line have example
   tests. Most styles, and most of the child's lines, have none.
+- **The tip on the bar.** A test reads it from this file, and checks it against the untouched
+  wobbles of 600 simulated afternoons.
 - **The keys, the timer and the options.** Tests run `main` on a simulated terminal, to see that the
   afternoon takes four minutes, and that `--seed` and the terminal's colors are obeyed. A script
   plays the built program for a moment on a real one. That a window that's too small stops time and

@@ -72,8 +72,6 @@ fn is_true(sentence: Str, bars: [Bar]) -> Bool {
   match sentence {
     "Watch the bar under the picture" | "The grid shows Robin's skill at each lean and speed" =>
       true
-    "If it slows down as it grows, Robin is saving the wobble" =>
-      percent_saved(bars.filter(bar => bar.slows())) >= 99
     "A bar that slows as it grows can still end in a fall" =>
       bars.any(bar => bar.slows() and bar.has_fallen)
     "One that's shrinking is almost always being saved" =>
