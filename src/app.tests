@@ -1,5 +1,6 @@
 import extra/tui { Frame }
 import ./calls { Call }
+import ./replay
 import ./scene
 import ./skills { Situation }
 import ./teacher
@@ -385,4 +386,41 @@ test "the answer to a call covers the answer to a thumbs-up, as it does any othe
   expect app.game.child.confidence == 530 and app.speaking() == "Okay, speeding up!"
   app.run(17)
   expect app.speaking() == saw_it
+}
+
+// Returns the ticks on which the advice is this, from now until the last one.
+fn App.ticks_advising(edit self, words: Str, until: Int) -> List<Int> {
+  var ticks = List<Int>()
+  while @game.ticks < until {
+    @tick()
+    if @advice().text == words { ticks.push(@game.ticks) }
+  }
+
+  ticks
+}
+
+const slight_save = "Robin saved a slight right lean at a steady speed!"
+
+test "the advice about a save stays for two seconds, through a jolt" {
+  var app = replay.keys(191, "0:_ 15:x 86:x")
+  expect app.ticks_advising(slight_save, until: 107) == List.filled_by(20, age => 87 + age)
+  expect app.advice().text == "Robin is riding. Stay close."
+}
+
+test "it gives way on the first tick of the next wobble" {
+  var app = replay.keys(82, "0:_ 15:x 20:→ 84:x")
+  expect app.ticks_advising(slight_save, until: 89) == [85, 86, 87, 88]
+  expect app.advice().text == "A wobble! Can Robin save it? Space grabs the seat."
+}
+
+test "the advice about a touched wobble stays through a jolt too" {
+  var app = replay.keys(58, "0:_ 15:x 31:_x")
+  touched = "You touched the seat, so Robin didn't learn from that one."
+  expect app.ticks_advising(touched, until: 60) == List.filled_by(20, age => 40 + age)
+}
+
+test "and so does the advice about a failed grab" {
+  var app = replay.keys(191, "0:_ 15:x↓↓ 87:_")
+  expect app.ticks_advising("You can't reach! Press ↑ to run faster.", until: 107)
+    == List.filled_by(19, age => 88 + age)
 }
