@@ -53,6 +53,19 @@ pub fn App.tick(edit self) {
   claim Game.tick.calls.size == if old @is_paused or old @game.phase is :over { 0 } else { 1 }
   claim Game.act never called
 
+  // **Advice stays** for its two seconds, unless something that the player can see has changed.
+  spec is_fresh = old @news_age + 1 < 20 and not old @is_paused
+  spec was_wobbling = (old @game).wobble.is_under_way()
+  claim if is_fresh and old @news is :recovered(_) | :steadied and @game.phase is not :over {
+    was_wobbling or @game.wobble.is_under_way() or @advice() == (old self).advice()
+  }
+
+  claim if is_fresh and old @news is :out_of_reach and @game.phase is :riding {
+    @game.parent.can_reach()
+      or (was_wobbling and not @game.wobble.is_under_way())
+      or @advice().text.starts_with("You can't reach!")
+  }
+
   if @is_paused { return }
   @news_age += 1
   @speech_age += 1
