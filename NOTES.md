@@ -26,12 +26,15 @@
     under way. What its 40 breath leads to, such as being winded sooner, counts as my pace and not
     as the call.
 11. An afternoon in which I never press T goes exactly as it did before that key was added. If I
-    press none of S, F and 1 to 9 either, it goes as it did before those were.
+    press none of S, F and 1 to 9 either, it goes as it did before those were. The only exceptions
+    are in the words: the verdict on big leans, and advice that stays through a jolt.
 12. A thumbs-up changes nothing in the game but confidence. It's never a touch, and teaches no
     skill.
 13. Each save earns one thumbs-up at most, however often I press T.
 14. The verdict never asks for leans that the child has mastered, or at a speed that the child
     didn't ride them at in that wobble.
+15. Advice about what has just happened stays for its two seconds, unless something that I can see
+    or did puts it out of date. A new wobble's warning is never late.
 
 ## Other rules that a player would notice
 - A tick is a tenth of a second. A grab that's released before the next tick still counts as a
@@ -109,10 +112,15 @@
 - With NO_COLOR, or fewer than 256 colors, the picture is a silhouette with no park.
 - The advice warns of a wobble in practice, and says so if it counts as touched and won't teach.
   Advice about being winded, holding the seat or being out of reach comes first.
-- Advice about a finished wobble or a failed grab stays for two seconds, or until it's out of date.
-- So does the reason for a refused call, which is never shown during a wobble. It's out of date for
-  good once that reason stops applying, the ride ends, a wobble ends or a grab or a nudge fails. A
-  jolt alone doesn't end it.
+- Advice about a save, a touched wobble or a failed grab stays for two seconds, unless the end of a
+  wobble, a fall, a failed grab or nudge, a refused call or the verdict replaces it. A jolt alone
+  never ends it.
+- The first two are out of date during another wobble, and the third while the seat is in reach or
+  there's no practice ride. If that passes within the two seconds, the advice comes back, but only
+  if there has been no jolt since it began.
+- The reason for a refused call also stays for two seconds, and is never shown during a wobble. It's
+  out of date for good once that reason stops applying, the ride ends, a wobble ends or a grab or a
+  nudge fails. A jolt alone doesn't end it.
 - The verdict blames fear only after five falls in practice, with confidence under 30% before the
   last fall.
 - After the ending, R starts a new child with the next seed. Nothing is saved.

@@ -118,6 +118,13 @@ than 4°, and a *save* is coming back from one that doesn't count as touched. *R
 - On a practice ride it ends "Space grabs the seat", unless you're out of reach, out of breath or
   already holding on.
 
+**The advice about what has just happened**
+- Within its two seconds, no tick changes the advice about a save or a touched wobble, unless
+  there's another wobble or the last ride is over.
+- Nor does one end the advice about a failed grab, unless the seat is in reach, a wobble has ended
+  or the practice ride has. What your keys do to either is only tested, and so is their going after
+  two seconds.
+
 **The verdict**
 - If it asks for big leans, Robin rode one on that side and at that speed in the last wobble, before
   hitting the ground, and hasn't mastered it. If it says that Robin knew the big leans, every one of
@@ -139,7 +146,7 @@ than 4°, and a *save* is coming back from one that doesn't count as touched. *R
   last two were only measured: they then succeed in 934 of 1,000, and in 9 of 100.
 - **Playing without the newer keys.** Six afternoons of random keys are compared, tick for tick,
   with a fingerprint taken before S, F and 1 to 9 were added. Six more use S, F and two strengths,
-  and are compared with one taken before T was.
+  and are compared with one taken before T was. Advice that has stayed through a jolt is left out.
 - **The screen.** The proofs cover the game's numbers, and not how they're shown. Tests compare the
   readings with the game through whole afternoons, in the narrowest window. Others check that the
   advice and the verdict are true, through many afternoons. One fixed run of 5,000 keys checks that

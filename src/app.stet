@@ -19,6 +19,7 @@ pub type App {
   seed: Int,
   news: Event? = none,
   news_age: Size = 0,
+  is_jolted_since_news: Bool = false,
   speech: Text? = none,
   speech_age: Size = ticks_between_chatter,
 }
@@ -76,7 +77,10 @@ pub fn App.tick(edit self) {
   }
 
   // A refusal that's out of date is forgotten, or a later call that succeeds could bring it back.
-  if @news is :refused(reason) and not remarks.is_worth_saying(reason, @game) { @news = none }
+  // So is other news once there's been a jolt, or it could outlive the wobble that follows.
+  if @news is some(event) and (event is :refused(_) or @is_jolted_since_news) {
+    if remarks.advice_after(event, @game) is none { @news = none }
+  }
 
   // The child's last words stay on the screen.
   is_parting = @ticks_since_end >= speech_ticks
@@ -86,9 +90,13 @@ pub fn App.tick(edit self) {
 }
 
 fn App.remark_on(edit self, event: Event) {
-  // A thumbs-up has no advice of its own. Nor has a jolt, and a refusal is still true after one.
-  keeps_news = event is :praised or (event is :jolted and @news is :refused(_))
-  if not keeps_news { (@news, @news_age) = (event, 0) }
+  // Neither a thumbs-up nor a jolt has advice of its own.
+  match event {
+    :praised => {}
+    :jolted => @is_jolted_since_news = true
+    else => (@news, @news_age, @is_jolted_since_news) = (event, 0, false)
+  }
+
   if remarks.cry_at(event, @game) is some(line) { @say(line) }
 }
 

@@ -424,3 +424,9 @@ test "and so does the advice about a failed grab" {
   expect app.ticks_advising("You can't reach! Press ↑ to run faster.", until: 107)
     == List.filled_by(19, age => 88 + age)
 }
+
+test "advice that a jolt's wobble has ended doesn't come back when dusk cuts that wobble short" {
+  var app = replay.keys(82, "2310:_ 2325:x 2330:→ 2394:x")
+  expect app.ticks_advising(slight_save, until: 2400) == [2395, 2396, 2397, 2398]
+  expect app.game.phase is :dusk and app.advice().text == ""
+}

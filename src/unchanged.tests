@@ -2,6 +2,7 @@
 import random
 import ./app { App }
 import ./game { Action }
+import ./remarks
 
 const keys: List<Action> = [
   :grab,
@@ -15,13 +16,28 @@ const keys: List<Action> = [
   :start_last_ride,
 ]
 
+fn has_news(app: App) -> Bool {
+  openings = ["Robin saved", "You touched the seat", "You can't reach"]
+  openings.any(opening => app.advice().text.starts_with(opening))
+}
+
 // Presses keys at random for an afternoon, and sums up every tick's numbers and words in one
-// number.
+// number. When the numbers were recorded, a jolt ended any news, so news that's still showing since
+// one is left out.
 fn fingerprint(seed: Int, choices: [Action] = keys) -> Int {
-  var rng = random.new(seed), app = App.new(seed), sum = 0
+  var rng = random.new(seed), app = App.new(seed), sum = 0, is_left_out = false
   while app.game.phase is not :over {
-    if rng.below(1 + seed % 6) == 0 { app.act(choices[rng.below(choices.size)]) }
+    var ahead = copy app.game
+    if rng.below(1 + seed % 6) == 0 {
+      action = choices[rng.below(choices.size)]
+      if ahead.act(action) is not none { is_left_out = false }
+      app.act(action)
+    }
+
+    if ahead.tick() is some(event) { is_left_out = event is :jolted and has_news(app) }
     app.tick()
+    is_left_out = is_left_out and has_news(app)
+    advice = if is_left_out { remarks.standing_advice(app.game) } else { app.advice() }
 
     (now, robin, you) = (app.game, app.game.child, app.game.parent)
     numbers = (
@@ -33,7 +49,7 @@ fn fingerprint(seed: Int, choices: [Action] = keys) -> Int {
       now.solo.current,
       now.recoveries,
     )
-    for byte in "{numbers} {app.advice().text} {app.speaking() else ""}".bytes {
+    for byte in "{numbers} {advice.text} {app.speaking() else ""}".bytes {
       sum = (sum * 257 + byte) % 1_000_000_007
     }
   }
