@@ -430,3 +430,16 @@ test "advice that a jolt's wobble has ended doesn't come back when dusk cuts tha
   expect app.ticks_advising(slight_save, until: 2400) == [2395, 2396, 2397, 2398]
   expect app.game.phase is :dusk and app.advice().text == ""
 }
+
+test "Robin doesn't blame me for keeping my hands off in the last ride" {
+  app = replay.to_the_end(2, "0:l")
+  expect app.game.bike.distance / 1000 == 26 and app.speaking() == "But I was doing it!"
+  expect app.advice().text == "Not today. Robin needed more wobbles to save alone."
+}
+
+test "a fall in practice still gets the blame, even on the afternoon's last tick" {
+  start = each(0, 2285)
+  var app = replay.keys(2, "{start}:_x")
+  while app.game.falls == 0 { app.tick() }
+  expect app.game.ticks == start + 115 and app.speaking() == "You said you'd hold on!"
+}
