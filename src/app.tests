@@ -443,3 +443,46 @@ test "a fall in practice still gets the blame, even on the afternoon's last tick
   while app.game.falls == 0 { app.tick() }
   expect app.game.ticks == start + 115 and app.speaking() == "You said you'd hold on!"
 }
+
+const lines_that_suit_no_hands = [
+  "Whoa!",
+  "Uh-oh!",
+  "Wobbly!",
+  "Aaah!",
+  "Eek!",
+  "I did it!",
+  "Did you see that?",
+  "That was me!",
+  "I fixed it!",
+  "Are you watching?",
+  "Look at me! Look at me!",
+  "But I was doing it!",
+  "Ow! My knee!",
+  "Stupid bike!",
+  "Is it bleeding?",
+  "Same time tomorrow?",
+  "You can let go now.",
+]
+
+test "whatever happened in practice, all that Robin says in the last ride suits one with no hands" {
+  var app = App.new(each(0..20))
+  later_cries: List<Str> = ["Ow! My knee!", "Stupid bike!", "Is it bleeding?"]
+  falls = each(0..=8)
+  for fall in 0..falls {
+    for action in [Action.grab, :let_go] { app.act(action) }
+    while app.game.phase is :riding { app.tick() }
+    expect app.speaking() == (["You said you'd hold on!"] + later_cries)[fall % 4]
+    while app.game.phase is :fallen(_) { app.tick() }
+  }
+
+  app.act(:end_practice)
+  app.run(speech_ticks)
+  app.act(:start_last_ride)
+  while app.ticks_since_end <= speech_ticks {
+    app.tick()
+    if app.speaking() is some(line) { expect lines_that_suit_no_hands.has(line) }
+    if app.game.bike.has_fallen() and app.ticks_since_end == 0 {
+      expect app.speaking() == (["But I was doing it!"] + later_cries)[falls % 4]
+    }
+  }
+}
