@@ -27,7 +27,8 @@
     as the call.
 11. An afternoon in which I never press T goes exactly as it did before that key was added. If I
     press none of S, F and 1 to 9 either, it goes as it did before those were. The only exceptions
-    are in the words: the verdict on big leans, and advice that stays through a jolt.
+    are in the words: the verdict on big leans, advice that stays through a jolt, and the cry for a
+    fall in the last ride.
 12. A thumbs-up changes nothing in the game but confidence. It's never a touch, and teaches no
     skill.
 13. Each save earns one thumbs-up at most, however often I press T.
@@ -121,6 +122,8 @@
 - The reason for a refused call also stays for two seconds, and is never shown during a wobble. It's
   out of date for good once that reason stops applying, the ride ends, a wobble ends or a grab or a
   nudge fails. A jolt alone doesn't end it.
+- Falls get four cries in turn. The first is "You said you'd hold on!" in practice, and "But I was
+  doing it!" in the last ride.
 - The verdict blames fear only after five falls in practice, with confidence under 30% before the
   last fall.
 - After the ending, R starts a new child with the next seed. Nothing is saved.

@@ -146,12 +146,14 @@ than 4°, and a *save* is coming back from one that doesn't count as touched. *R
   last two were only measured: they then succeed in 934 of 1,000, and in 9 of 100.
 - **Playing without the newer keys.** Six afternoons of random keys are compared, tick for tick,
   with a fingerprint taken before S, F and 1 to 9 were added. Six more use S, F and two strengths,
-  and are compared with one taken before T was. Advice that has stayed through a jolt is left out.
+  and are compared with one taken before T was. Advice that has stayed through a jolt is left out,
+  and "But I was doing it!" counts as the cry that it replaced.
 - **The screen.** The proofs cover the game's numbers, and not how they're shown. Tests compare the
   readings with the game through whole afternoons, in the narrowest window. Others check that the
   advice and the verdict are true, through many afternoons. One fixed run of 5,000 keys checks that
   every frame is drawn. The picture, the answer to a thumbs-up and T in the key line have example
-  tests. Most styles, and most of the child's lines, have none.
+  tests. The cries for falls are checked, and so is that each line in the last ride suits a ride
+  with no hands. Most styles, and most of the child's other lines, have no test.
 - **The tip on the bar.** A test reads it from this file, and checks it against the untouched
   wobbles of 600 simulated afternoons.
 - **The keys, the timer and the options.** Tests run `main` on a simulated terminal, to see that the

@@ -170,6 +170,8 @@ const fallen_lines = ["You said you'd hold on!", "Ow! My knee!", "Stupid bike!",
 // luck.
 pub fn cry_at(event: Event, state: Game) -> Str? {
   match event {
+    // Robin asked for no holding in the last ride, which is over at its first fall.
+    :fell if state.phase is :over and state.falls % fallen_lines.size == 1 => "But I was doing it!"
     :fell => fallen_lines[(state.falls + fallen_lines.size - 1) % fallen_lines.size]
     :jolted if state.bike.roll.abs() > 220 =>
       startled_lines[state.solo.current % startled_lines.size]

@@ -23,7 +23,7 @@ fn has_news(app: App) -> Bool {
 
 // Presses keys at random for an afternoon, and sums up every tick's numbers and words in one
 // number. When the numbers were recorded, a jolt ended any news, so news that's still showing since
-// one is left out.
+// one is left out. The last ride had no cry of its own either.
 fn fingerprint(seed: Int, choices: [Action] = keys) -> Int {
   var rng = random.new(seed), app = App.new(seed), sum = 0, is_left_out = false
   while app.game.phase is not :over {
@@ -38,6 +38,7 @@ fn fingerprint(seed: Int, choices: [Action] = keys) -> Int {
     app.tick()
     is_left_out = is_left_out and has_news(app)
     advice = if is_left_out { remarks.standing_advice(app.game) } else { app.advice() }
+    speech = (app.speaking() else "").replace("But I was doing it!", "You said you'd hold on!")
 
     (now, robin, you) = (app.game, app.game.child, app.game.parent)
     numbers = (
@@ -49,7 +50,7 @@ fn fingerprint(seed: Int, choices: [Action] = keys) -> Int {
       now.solo.current,
       now.recoveries,
     )
-    for byte in "{numbers} {advice.text} {app.speaking() else ""}".bytes {
+    for byte in "{numbers} {advice.text} {speech}".bytes {
       sum = (sum * 257 + byte) % 1_000_000_007
     }
   }

@@ -443,3 +443,9 @@ test "the smallest window has room for the longest verdict" {
   player.state = replay.to_the_end(1650, replay.mastered_but_unsure)
   expect player.look().contains("Not today. Robin knew the big leans, but was short of confidence.")
 }
+
+test "and for the cry at a fall in the last ride" {
+  var player = Player.new((min_columns, min_rows))
+  player.state = replay.to_the_end(2, "0:l")
+  expect player.look().contains("“But I was doing it!”")
+}
