@@ -1,10 +1,7 @@
 # Notes
 
 ## Open questions about the spec
-- Should T work in the last ride? It's asked for "whenever Robin has just saved a wobble alone", and
-  Robin saves wobbles there too. But confidence makes Robin steer harder, so a thumbs-up would help,
-  which rule 5 forbids. For now rule 5 wins: in the last ride T does nothing and gets no answer, and
-  the key line doesn't give it.
+None.
 
 ## Rules that must always hold
 1. The child gets better only by recovering from a wobble that I left alone. One that my hand
@@ -87,6 +84,7 @@
 - On a practice ride, T gives a thumbs-up for a wobble that the child has just saved alone. It adds
   that save's confidence again at once: 15, 30 or 45 for a slight, hard or deep lean, up to the full
   1,000. It takes no breath, and works from any distance, even while winded or holding the seat.
+- In the last ride T does nothing and gets no answer, and the key line doesn't give it.
 - The chance of a thumbs-up begins with the tick of the save. It's gone for good once it's used, 20
   more ticks have passed, another wobble begins or the ride ends. Any other T does nothing.
 - The child answers a thumbs-up with "You saw it!" for two seconds, even at full confidence. As with
@@ -110,6 +108,7 @@
   learning during it.
 - While the game is paused, time stands still, and keys can only resume or quit. In a window that's
   too small, time stands still too, and keys can only quit.
+- The afternoon goes on while the terminal is frozen, and slows down with a slow one.
 - With NO_COLOR, or fewer than 256 colors, the picture is a silhouette with no park.
 - The advice warns of a wobble in practice, and says so if it counts as touched and won't teach.
   Advice about being winded, holding the seat or being out of reach comes first.
