@@ -163,14 +163,20 @@ than 4°, and a *save* is coming back from one that doesn't count as touched. *R
 
 In the drawing code, overflow and indexes are checked at run time where they aren't proved.
 
-## The files | In src/ | What they have | |-|-| | game | The afternoon, and the rules that join the
-parts below | | bike, child, parent, park | The physics, the two people and the path | | calls |
-When a call is heeded, for how long, and what it does to the child's speed | | wobble, skills, solo
-| What counts as a lesson, what it teaches, and the solo record | | main, view, app | The terminal,
-the keys and layout, and the state that only the screen needs | | gauges, cards, remarks | The
-readings and the words | | scene, scenery, camera, picture | The picture of the park | |
-teacher.tests, teaching.tests | The simulated parent, and the tests of the balance and the verdict |
-| coach.tests | The simulated parent who also uses strengths and calls, and that balance | |
-unchanged.tests | The fingerprints of afternoons without the newer keys | | help.tests | The check
-of which wobbles teach against what the parent's hand did | | advice.tests | The check of each
-sentence of advice against the game |
+## The files
+| In src/ | What they have |
+|-|-|
+| game | The afternoon, and the rules that join the parts below |
+| bike, child, parent, park | The physics, the two people and the path |
+| calls | When a call is heeded, for how long, and what it does to the child's speed |
+| wobble, skills, solo | What counts as a lesson, what it teaches, and the solo record |
+| main, view, app | The terminal, the keys and layout, and the state that only the screen needs |
+| gauges, cards, remarks | The readings and the words |
+| scene, scenery, camera, picture | The picture of the park |
+| teacher.tests, teaching.tests | The simulated parent, and the tests of the balance and the verdict |
+| coach.tests | The simulated parent who also uses strengths and calls, and that balance |
+| unchanged.tests | The fingerprints of afternoons without the newer keys |
+| help.tests | The check of which wobbles teach against what the parent's hand did |
+| advice.tests | The check of each sentence of advice against the game |
+| verdict.tests, tip.tests | Cases for the verdict, and the check of this file's tip on the bar |
+| replay.tests | Plays keys that are written as in a ticket, such as `0:_x 329:l` |
