@@ -1,8 +1,5 @@
 # Notes
 
-## Open questions about the spec
-None.
-
 ## Rules that must always hold
 1. The child gets better only by recovering from a wobble that I left alone. One that my hand
    softened never teaches, however early I got to it.
@@ -22,16 +19,12 @@ None.
 10. A call is never a touch, and never changes how the bicycle moves in a wobble that's already
     under way. What its 40 breath leads to, such as being winded sooner, counts as my pace and not
     as the call.
-11. An afternoon in which I never press T goes exactly as it did before that key was added. If I
-    press none of S, F and 1 to 9 either, it goes as it did before those were. The only exceptions
-    are in the words: the verdict on big leans, advice that stays through a jolt, and the cry for a
-    fall in the last ride.
-12. A thumbs-up changes nothing in the game but confidence. It's never a touch, and teaches no
+11. A thumbs-up changes nothing in the game but confidence. It's never a touch, and teaches no
     skill.
-13. Each save earns one thumbs-up at most, however often I press T.
-14. The verdict never asks for leans that the child has mastered, or at a speed that the child
+12. Each save earns one thumbs-up at most, however often I press T.
+13. The verdict never asks for leans that the child has mastered, or at a speed that the child
     didn't ride them at in that wobble.
-15. Advice about what has just happened stays for its two seconds, unless something that I can see
+14. Advice about what has just happened stays for its two seconds, unless something that I can see
     or did puts it out of date. A new wobble's warning is never late.
 
 ## Other rules that a player would notice
