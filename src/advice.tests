@@ -1,8 +1,8 @@
 // Presses keys at random through whole afternoons, and checks each sentence of advice against what
 // is really happening.
-import random
 import ./app { App }
 import ./game { Action }
+import ./replay { Mix, Step }
 
 // Watches the game, and notes the tick on which each kind of wobble last ended.
 type Onlooker {
@@ -14,20 +14,16 @@ type Onlooker {
   unheard_at: Int? = none,
 }
 
-fn Onlooker.press(edit self, action: Action) {
-  before = @app.game.calls
-  @app.act(action)
-  if action is :call(_) and @app.game.calls == before { @unheard_at = @now }
-}
-
-fn Onlooker.tick(edit self) {
-  before = copy @app.game
-  @app.tick()
-  @now += 1
-  if @app.game.recoveries > before.recoveries { @saved_alone_at = @now }
-  if before.wobble.is_under_way() and not @app.game.wobble.is_under_way() {
+fn Onlooker.see(edit self, app: App, step: Step) {
+  (before, after) = (@app.game, app.game)
+  if step is :pressed(:call(_)) and after.calls == before.calls { @unheard_at = @now }
+  if step is :ticked { @now += 1 }
+  if after.recoveries > before.recoveries { @saved_alone_at = @now }
+  if before.wobble.is_under_way() and not after.wobble.is_under_way() {
     if before.is_touched or before.wobble.was_helped() { @helped_at = @now }
   }
+
+  @app = app
 }
 
 // A wobble or a refusal is news for two seconds, or until there's another wobble to watch.
@@ -79,40 +75,11 @@ fn Onlooker.expect_true_advice(self) {
   expect sentences.filter(sentence => not sentence.is_empty() and not @is_true(sentence)) == []
 }
 
-const keys: List<Action> = [
-  :grab,
-  :let_go,
-  :let_go,
-  :nudge(:left),
-  :nudge(:right),
-  :speed_up,
-  :speed_up,
-  :slow_down,
-  :start_last_ride,
-]
-
-fn check_afternoon(seed: Int, choices: [Action]) {
-  var rng = random.new(seed), onlooker = Onlooker { app: App.new(seed) }
-  ticks_between_keys = 1 + seed % 6
-  while onlooker.app.game.phase is not :over {
-    onlooker.expect_true_advice()
-    if rng.below(ticks_between_keys) == 0 {
-      onlooker.press(choices[rng.below(choices.size)])
-      onlooker.expect_true_advice()
-    }
-
-    onlooker.tick()
-  }
-}
-
-test "the advice is true after every key and every tick" { check_afternoon(each(0..60), keys) }
-
-test "it's still true with calls and harder nudges" {
-  more_keys: List<Action> = [:call(:slower), :call(:faster), :set_strength(1), :set_strength(6)]
-  check_afternoon(each(0..60), keys + more_keys)
-}
-
-test "and with thumbs-ups" {
-  more_keys: List<Action> = [:call(:slower), :call(:faster), :thumbs_up, :thumbs_up]
-  check_afternoon(each(0..60), keys + more_keys)
+test "the advice is true after every key and every tick of an afternoon of random keys" {
+  seed = each(0..60)
+  var onlooker = Onlooker { app: App.new(seed) }
+  replay.at_random(seed, each(Mix.all), (app, step) => {
+    onlooker.see(app, step)
+    if app.game.phase is not :over { onlooker.expect_true_advice() }
+  })
 }

@@ -1,5 +1,6 @@
 // Replays an afternoon from keys that are written as in tickets and reviews. `20:9→` means 9 and
 // then → after tick 20, and `_` is Space. An L is followed by Enter.
+import random
 import ./app { App }
 import ./game { Action, NudgeStrength }
 
@@ -11,6 +12,10 @@ fn actions_for(key: Char) -> List<Action> {
     '→' => [:nudge(:right)]
     '↑' => [:speed_up]
     '↓' => [:slow_down]
+    's' => [:call(:slower)]
+    'f' => [:call(:faster)]
+    't' => [:thumbs_up]
+    '↵' => [:start_last_ride]
     'l' => [:end_practice, :start_last_ride]
     else => [:set_strength(NudgeStrength.of(key.to_digit(10) else 0) else panic("no key {key}"))]
   }
@@ -36,6 +41,34 @@ pub fn to_the_end(seed: Int, script: Str) -> App {
   var app = keys(seed, script)
   while app.game.phase is :last_ride { app.tick() }
   app
+}
+
+// The keys that `at_random` chooses among. One that's listed twice comes twice as often.
+pub table Mix          | keys: Str {
+  hands_and_feet       | "_xx←→↑↑↓↵"
+  calls_and_strengths  | "_xx←→↑↑↓↵sf16"
+  calls_and_thumbs_ups | "_xx←→↑↑↓↵sftt"
+}
+
+pub type Step = began | pressed(Action) | ticked
+
+// Presses keys at random for a whole afternoon, until three seconds after the last ride. The seed
+// also sets how often. `watch` sees the screen's state at the start, and after each key and tick.
+pub fn at_random(seed: Int, mix: Mix, watch: fn(App, Step)) {
+  actions = mix.keys.char_list().flat_map(key => actions_for(key))
+  ticks_between_keys = 1 + seed % 6
+  var rng = random.new(seed), app = App.new(seed)
+  watch(app, :began)
+  while app.ticks_since_end < 30 {
+    if rng.below(ticks_between_keys) == 0 {
+      action = actions[rng.below(actions.size)]
+      app.act(action)
+      watch(app, :pressed(action))
+    }
+
+    app.tick()
+    watch(app, :ticked)
+  }
 }
 
 // With seed 1650, these teach right leans at a steady speed, and then cause four falls.
