@@ -388,51 +388,43 @@ test "the answer to a call covers the answer to a thumbs-up, as it does any othe
   expect app.speaking() == saw_it
 }
 
-// Returns the ticks on which the advice is this, from now until the last one.
-fn App.ticks_advising(edit self, words: Str, until: Int) -> List<Int> {
-  var ticks = List<Int>()
-  while @game.ticks < until {
-    @tick()
-    if @advice().text == words { ticks.push(@game.ticks) }
-  }
-
-  ticks
+fn advice_in(seed: Int, script: Str, until: Int) -> List<(Int, Int, Text)> {
+  replay.transcript(seed, script, until, app => app.advice().text)
 }
 
 const slight_save = "Robin saved a slight right lean at a steady speed!"
+const wobble_warning = "A wobble! Can Robin save it? Space grabs the seat."
+const all_is_calm = "Robin is riding. Stay close."
+const failed_grab = "You can't reach! Press ↑ to run faster."
 
 test "the advice about a save stays for two seconds, through a jolt" {
-  var app = replay.keys(191, "0:_ 15:x 86:x")
-  expect app.ticks_advising(slight_save, until: 107) == List.filled_by(20, age => 87 + age)
-  expect app.advice().text == "Robin is riding. Stay close."
+  expect advice_in(191, "0:_ 15:x", until: 107).last_items(2)
+    == [(87, 106, slight_save), (107, 107, all_is_calm)]
 }
 
-test "it gives way on the first tick of the next wobble" {
-  var app = replay.keys(82, "0:_ 15:x 20:→ 84:x")
-  expect app.ticks_advising(slight_save, until: 89) == [85, 86, 87, 88]
-  expect app.advice().text == "A wobble! Can Robin save it? Space grabs the seat."
+test "the advice about a save gives way on the first tick of the next wobble" {
+  expect advice_in(82, "0:_ 15:x 20:→", until: 89).last_items(2)
+    == [(85, 88, slight_save), (89, 89, wobble_warning)]
 }
 
-test "the advice about a touched wobble stays through a jolt too" {
-  var app = replay.keys(58, "0:_ 15:x 31:_x")
+test "the advice about a touched wobble stays for two seconds, through a jolt" {
   touched = "You touched the seat, so Robin didn't learn from that one."
-  expect app.ticks_advising(touched, until: 60) == List.filled_by(20, age => 40 + age)
+  expect advice_in(58, "0:_ 15:x 31:_x", until: 60).filter(run => run.2 == touched)
+    == [(40, 59, touched)]
 }
 
-test "and so does the advice about a failed grab" {
-  var app = replay.keys(191, "0:_ 15:x↓↓ 87:_")
-  expect app.ticks_advising("You can't reach! Press ↑ to run faster.", until: 107)
-    == List.filled_by(19, age => 88 + age)
+test "the advice about a failed grab stays for two seconds, through a jolt" {
+  expect advice_in(191, "0:_ 15:x↓↓ 87:_", until: 107).filter(run => run.2 == failed_grab)
+    == [(88, 106, failed_grab)]
 }
 
 test "advice that a jolt's wobble has ended doesn't come back when dusk cuts that wobble short" {
-  var app = replay.keys(82, "2310:_ 2325:x 2330:→ 2394:x")
-  expect app.ticks_advising(slight_save, until: 2400) == [2395, 2396, 2397, 2398]
-  expect app.game.phase is :dusk and app.advice().text == ""
+  expect advice_in(82, "2310:_ 2325:x 2330:→", until: 2400).last_items(3)
+    == [(2395, 2398, slight_save), (2399, 2399, wobble_warning), (2400, 2400, "")]
 }
 
 test "Robin doesn't blame me for keeping my hands off in the last ride" {
-  app = replay.to_the_end(2, "0:l")
+  app = replay.to_the_end(2, "0:l↵")
   expect app.game.bike.distance / 1000 == 26 and app.speaking() == "But I was doing it!"
   expect app.advice().text == "Not today. Robin needed more wobbles to save alone."
 }

@@ -24,7 +24,7 @@ test "the tip says to grab a bar that slows all the way to halfway through the y
   expect leans[132] < 1900 <= leans[133] and app.game.ticks == 148 and app.game.falls == 1
 
   expect tip().contains("Grab if it's still growing halfway through the yellow.")
-  expect replay.keys(853, "0:_x 133:_ 200:x").game.falls == 0
+  expect replay.keys(853, "0:_x 133:_", until: 200).game.falls == 0
 }
 
 // How far over the bicycle was on each tick of a wobble that nobody touched.

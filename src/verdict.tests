@@ -8,14 +8,14 @@ fn ending(seed: Int, keys: Str) -> (Int, Text) {
 }
 
 test "the verdict names the speed of a wobble that slowed only as Robin hit the ground" {
-  expect ending(10565, "0:_x 329:l")
+  expect ending(10565, "0:_x 329:l↵")
     == (100, "Not today. Robin needed more big right leans at a fast speed.")
 }
 
 test "it names the speed with the most big leans, whether or not that came last" {
-  expect ending(1771, "0:_x 318:l")
+  expect ending(1771, "0:_x 318:l↵")
     == (82, "Not today. Robin needed more big left leans at a steady speed.")
-  expect ending(6450, "0:_x 418:l").1.ends_with("leans at a slow speed.")
+  expect ending(6450, "0:_x 418:l↵").1.ends_with("leans at a slow speed.")
 }
 
 test "it doesn't ask for leans that Robin has mastered" {

@@ -446,6 +446,6 @@ test "the smallest window has room for the longest verdict" {
 
 test "and for the cry at a fall in the last ride" {
   var player = Player.new((min_columns, min_rows))
-  player.state = replay.to_the_end(2, "0:l")
+  player.state = replay.to_the_end(2, "0:l↵")
   expect player.look().contains("“But I was doing it!”")
 }
