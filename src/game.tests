@@ -1,4 +1,5 @@
 import ./remarks
+import ./replay
 
 fn Game.run(edit self, ticks: Int) -> List<Event> {
   var events = List<Event>()
@@ -9,13 +10,9 @@ fn Game.run(edit self, ticks: Int) -> List<Event> {
   events
 }
 
-// A game in which the parent has just let go at a jog, with the bicycle at this lean.
-fn released_at(lean: Int) -> Game {
-  var game = Game.new(1)
-  _ = game.act(:grab)
-  _ = game.run(20)
-  _ = game.act(:let_go)
-  _ = game.tick()
+// A ride that the parent has just let go of at a jog, with the bicycle put at this lean.
+fn at_lean(lean: Int) -> Game {
+  var game = replay.keys(1, "0:_ 20:x", until: 21).game
   (game.bike.lean, game.bike.roll) = (lean, 0)
   game
 }
@@ -30,14 +27,14 @@ fn Game.next_event(edit self) -> Event {
 }
 
 test "a wobble that's left alone teaches the child" {
-  var game = released_at(-900)
+  var game = at_lean(-900)
   lesson = Situation { side: :left, depth: :slight, tempo: :steady }
   expect game.next_event() == :recovered(lesson)
   expect game.child.skills.at(lesson) == 34 and game.recoveries == 1
 }
 
 test "a nudge, a hold or a grab between two ticks spoils the lesson and ends the solo" {
-  var game = released_at(-900)
+  var game = at_lean(-900)
   _ = game.run(3)
   expect game.solo.current == 3
 
@@ -49,21 +46,21 @@ test "a nudge, a hold or a grab between two ticks spoils the lesson and ends the
 }
 
 test "a nudge can start a wobble for the child to learn from" {
-  var game = released_at(0)
+  var game = at_lean(0)
   game.rng = random.new(2)
   _ = game.act(:nudge(:right))
   expect game.next_event() is :recovered(Situation { side: :right, .. })
 }
 
 test "a grab at the last moment prevents a fall" {
-  var game = released_at(3399)
+  var game = at_lean(3399)
   game.bike.roll = 500
   _ = game.act(:grab)
   expect game.next_event() == :steadied and game.falls == 0
 }
 
 test "a parent who has dropped back can't touch the seat, and the solo goes on" {
-  var game = released_at(0)
+  var game = at_lean(0)
   game.parent.set_pace(:stand)
   _ = game.run(3)
   expect game.act(each(Action.grab, Action.nudge(:left))) == :out_of_reach
@@ -72,7 +69,7 @@ test "a parent who has dropped back can't touch the seat, and the solo goes on" 
 }
 
 test "a fall costs confidence and time, and then the child is ready again" {
-  var game = released_at(3000)
+  var game = at_lean(3000)
   expect game.next_event() == :fell
   expect game.child.confidence == 300 and game.falls == 1 and game.solo.current == 0
 
@@ -84,39 +81,29 @@ test "a fall costs confidence and time, and then the child is ready again" {
 }
 
 test "holding all the way teaches nothing but reliance" {
-  var game = Game.new(1)
-  _ = game.act(:grab)
+  var game = replay.keys(1, "0:_").game
   expect game.run(600).is_empty()
   expect game.child.skills == Child.new().skills and game.child.reliance == child.full
   expect game.solo.longest == 0
 }
 
 test "the parent can bring the bicycle to a stop, which doesn't count as riding alone" {
-  var game = released_at(0)
+  var game = at_lean(0)
   for action in [Action.grab, :slow_down, :slow_down] { _ = game.act(action) }
   _ = game.run(100)
   expect game.phase is :standing and game.solo.longest == 0
   expect game.parent.breath == parent.full_breath
 }
 
-fn at_last_ride(seed: Int) -> Game {
-  var game = Game.new(seed)
-  _ = game.act(:end_practice)
-  _ = game.act(:start_last_ride)
-  game
-}
-
 test "the afternoon ends on time, even in the middle of a ride" {
-  var game = Game.new(1)
-  _ = game.act(:grab)
-  _ = game.run(afternoon_ticks - 1)
+  var game = replay.keys(1, "0:_", until: afternoon_ticks - 1).game
   expect game.phase is :riding
   _ = game.run(100)
   expect game.phase is :dusk and not game.parent.is_holding and game.ticks == afternoon_ticks
 }
 
 test "a solo that dusk cuts short isn't added to the last ride" {
-  var game = released_at(0)
+  var game = at_lean(0)
   game.ticks = afternoon_ticks - 3
   _ = game.run(3)
   _ = game.act(:start_last_ride)
@@ -125,13 +112,13 @@ test "a solo that dusk cuts short isn't added to the last ride" {
 }
 
 test "the last ride can't be called in the middle of a ride" {
-  var game = released_at(0)
+  var game = at_lean(0)
   _ = game.act(each(Action.end_practice, Action.start_last_ride))
   expect game.phase is :riding
 }
 
 test "no key changes the last ride" (seed: Int, actions: List<Action>) {
-  var watched = at_last_ride(seed), meddled = at_last_ride(seed)
+  var watched = replay.keys(seed, "0:l↵").game, meddled = replay.keys(seed, "0:l↵").game
   for action in actions {
     _ = meddled.act(action)
     expect meddled.run(3) == watched.run(3)
@@ -140,13 +127,13 @@ test "no key changes the last ride" (seed: Int, actions: List<Action>) {
 }
 
 test "a child who hasn't practiced falls on the last ride, and that ends it" {
-  var game = at_last_ride(1)
+  var game = replay.keys(1, "0:l↵").game
   _ = game.run(1000)
   expect game.phase is :over and not game.has_made_it() and game.falls == 1
 }
 
 test "a child who has mastered everything rides the whole lap" {
-  var game = at_last_ride(each(1..=20))
+  var game = replay.keys(each(1..=20), "0:l↵").game
   for _ in 0..5 {
     for side in Side.all {
       for depth in skills.Depth.all {
@@ -160,7 +147,7 @@ test "a child who has mastered everything rides the whole lap" {
 }
 
 test "a nudge counts even on the tick of a jolt" {
-  var left_alone = released_at(0), nudged = released_at(0)
+  var left_alone = at_lean(0), nudged = at_lean(0)
   seed = each(0..60)
   (left_alone.rng, nudged.rng) = (random.new(seed), random.new(seed))
   _ = nudged.act(:nudge(:right))
@@ -170,7 +157,7 @@ test "a nudge counts even on the tick of a jolt" {
 
 // Returns the lean a tick later, for a bicycle that's tipping too fast for anyone to stop at once.
 fn lean_after_tick(rider: Child, lean: Int, speed: Speed) -> Int {
-  var game = released_at(lean)
+  var game = at_lean(lean)
   (game.child, game.bike.speed, game.bike.roll) = (rider, speed, 200 * lean.sign())
   _ = game.tick()
   game.bike.lean
@@ -208,9 +195,7 @@ test "practice helps at its own lean and speed, less at the next ones, and nowhe
 }
 
 test "a child who was held for long goes further over to the right than to the left" {
-  var game = Game.new(1)
-  _ = game.act(:grab)
-  _ = game.run(30)
+  var game = replay.keys(1, "0:_", until: 30).game
   expect lean_after_tick(game.child, 1500, 250) == -lean_after_tick(game.child, -1500, 250)
 
   _ = game.run(400)
@@ -218,7 +203,7 @@ test "a child who was held for long goes further over to the right than to the l
 }
 
 test "the afternoon's last tick can teach or cost confidence, but dusk itself does neither" {
-  var saved = released_at(-900), fallen = released_at(3399), midway = released_at(-900)
+  var saved = at_lean(-900), fallen = at_lean(3399), midway = at_lean(-900)
   while not is_upright(saved.bike.lean + saved.bike.roll) { _ = saved.tick() }
   _ = midway.run(2)
   fallen.bike.roll = 500
@@ -231,8 +216,7 @@ test "the afternoon's last tick can teach or cost confidence, but dusk itself do
 }
 
 test "a held bicycle goes at the parent's pace" {
-  var game = Game.new(1)
-  _ = game.act(:grab)
+  var game = replay.keys(1, "0:_").game
   (pace, speed) = each((Pace.walk, 150), (Pace.jog, 260), (Pace.run, 370), (Pace.sprint, 480))
   game.parent.set_pace(pace)
   _ = game.run(30)
@@ -252,7 +236,7 @@ test "a child who's let go pedals at a speed that depends on the slope and on co
 }
 
 test "after a fall, a parent who was left behind jogs over before the child gets up" {
-  var game = released_at(0)
+  var game = at_lean(0)
   game.parent.set_pace(:stand)
   for _ in 0..20 { game.parent.follow(260) }
   (game.bike.lean, game.bike.roll) = (3399, 500)
@@ -267,7 +251,7 @@ test "after a fall, a parent who was left behind jogs over before the child gets
 }
 
 test "a nudge pushes the same however often it repeats, and doesn't move a seat that's held" {
-  var once = released_at(900), repeated = released_at(900), held = released_at(900)
+  var once = at_lean(900), repeated = at_lean(900), held = at_lean(900)
   _ = once.act(:nudge(:left))
   for _ in 0..5 { _ = repeated.act(:nudge(:left)) }
   _ = held.act(:grab)
@@ -278,8 +262,7 @@ test "a nudge pushes the same however often it repeats, and doesn't move a seat 
 }
 
 test "a parent who was winded at a fall jogs the rest of the way once 30% is back" {
-  var game = Game.new(8)
-  for action in [Action.grab, :speed_up, :speed_up] { _ = game.act(action) }
+  var game = replay.keys(8, "0:_↑↑").game
   while not game.parent.is_winded { _ = game.tick() }
   _ = game.act(:let_go)
   while game.phase is :riding { _ = game.tick() }
@@ -298,7 +281,7 @@ test "each step of strength adds an eighth, so that 9 is twice as hard as 1" {
 }
 
 test "choosing a strength is free from any distance, and lasts through a stop" {
-  var game = released_at(0)
+  var game = at_lean(0)
   game.parent.set_pace(:stand)
   _ = game.run(3)
   before = copy game
@@ -313,7 +296,7 @@ test "choosing a strength is free from any distance, and lasts through a stop" {
 }
 
 test "a strength can be chosen while the child is down, but not at dusk" {
-  var game = released_at(3000)
+  var game = at_lean(3000)
   expect game.next_event() == :fell
   _ = game.act(:set_strength(4))
   expect game.nudge_strength == 4
@@ -323,18 +306,8 @@ test "a strength can be chosen while the child is down, but not at dusk" {
   expect game.phase is :dusk and game.nudge_strength == 1
 }
 
-// The parent pushes off, lets go after 15 ticks, and does nothing more until this tick has passed.
-fn started(seed: Int, until: Int) -> Game {
-  var game = Game.new(seed)
-  _ = game.act(:grab)
-  _ = game.run(15)
-  _ = game.act(:let_go)
-  _ = game.run(until - 15)
-  game
-}
-
 test "a call of Slower waits a second, and then gives ten seconds of lessons at a slow speed" {
-  var game = started(267, until: 20)
+  var game = replay.keys(267, "0:_ 15:x", until: 20).game
   expect game.parent.breath == 950
   _ = game.act(:call(:slower))
   expect game.parent.breath == 910
@@ -359,9 +332,7 @@ test "a call of Slower waits a second, and then gives ten seconds of lessons at 
 }
 
 test "a call of Faster gives a lesson at a fast speed" {
-  var game = started(15, until: 20)
-  _ = game.act(:call(:faster))
-  _ = game.run(11)
+  var game = replay.keys(15, "0:_ 15:x 20:f", until: 31).game
   expect game.bike.speed == 251
   _ = game.run(14)
   expect game.bike.speed == 335
@@ -369,9 +340,7 @@ test "a call of Faster gives a lesson at a fast speed" {
 }
 
 test "a call in a wobble isn't heeded until Robin has saved it" {
-  var game = started(2, until: 20)
-  _ = game.act(:nudge(:right))
-  _ = game.run(3)
+  var game = replay.keys(2, "0:_ 15:x 20:→", until: 23).game
   expect not game.wobble.is_under_way()
   _ = game.tick()
   expect game.wobble.is_under_way()
@@ -392,7 +361,7 @@ test "a call in a wobble isn't heeded until Robin has saved it" {
 test "a heeded call never takes Robin under 1 m/s or over 4.5" {
   (stretch, call, confidence, speed) =
     each((Stretch.climb, Call.slower, 500, 100), (Stretch.descent, Call.faster, 1000, 450))
-  var game = released_at(0)
+  var game = at_lean(0)
   while game.child.confidence < confidence { game.child.recover_alone(Situation.at(3000, 250)) }
   _ = game.act(:call(call))
   for _ in 0..60 {
@@ -404,18 +373,14 @@ test "a heeded call never takes Robin under 1 m/s or over 4.5" {
 }
 
 test "a held bicycle goes at the parent's pace while the call's time runs on" {
-  var game = Game.new(1)
-  for action in [Action.grab, :call(:slower)] { _ = game.act(action) }
-  _ = game.run(110)
+  var game = replay.keys(1, "0:_s", until: 110).game
   expect game.bike.speed == 260 and game.calls.heeded?.ticks_left == 0
   _ = game.tick()
   expect game.calls == Calls.new()
 }
 
 test "a fall, a stop or dusk ends both a heeded call and a waiting one" {
-  var game = Game.new(1)
-  for action in [Action.grab, :call(:slower)] { _ = game.act(action) }
-  _ = game.run(11)
+  var game = replay.keys(1, "0:_s", until: 11).game
   game.bike.speed = 20
   _ = game.act(:call(:faster))
   expect game.calls.heeded is not none and game.calls.waiting is not none
@@ -436,7 +401,7 @@ test "a fall, a stop or dusk ends both a heeded call and a waiting one" {
 
 // An upright ride, on which the parent has dropped this far behind and has this much breath.
 fn behind(gap: Int, breath: Int, is_winded: Bool = false) -> Game {
-  var game = released_at(0)
+  var game = at_lean(0)
   edit you = game.parent
   while is_winded and not you.is_winded { you.follow(you.pace.speed) }
   while you.breath != breath { you.follow(you.pace.speed + min(gap - you.gap, 240)) }
@@ -473,7 +438,7 @@ test "a call needs more than 40 breath, and a parent who isn't winded" {
 }
 
 test "a child with under 30% confidence will go slower, but not faster" {
-  var wary = released_at(0), scared = released_at(0), spent = behind(gap: 400, breath: 40)
+  var wary = at_lean(0), scared = at_lean(0), spent = behind(gap: 400, breath: 40)
   wary.child.fall()
   scared.child = taught([])
   while scared.child.confidence < 299 { scared.child.ride(true) }
@@ -491,13 +456,9 @@ test "a call that would do nothing isn't refused either" {
   expect game.act(:call(each(Call.all))) is none and game.parent.breath == 1
 }
 
-// As `started`, with a nudge to the right after tick 20. With seed 2, Robin saves it on tick 51.
-fn nudged(seed: Int, until: Int) -> Game {
-  var game = started(seed, until: 20)
-  _ = game.act(:nudge(:right))
-  _ = game.run(until - 20)
-  game
-}
+// With seed 2, Robin saves this nudge's wobble on tick 51. With seed 82, Robin saves a second on
+// tick 85, and a third lasts from 89 to 105.
+const nudge_right = "0:_ 15:x 20:→"
 
 // Presses T, and returns the confidence before and after.
 fn Game.try_thumbs_up(edit self) -> (Int, Int) {
@@ -507,7 +468,8 @@ fn Game.try_thumbs_up(edit self) -> (Int, Int) {
 }
 
 test "a thumbs-up adds a save's confidence again, and leaves breath, skill and the solo alone" {
-  var game = nudged(2, until: 51), silent = nudged(2, until: 60)
+  var game = replay.keys(2, nudge_right, until: 51).game
+  var silent = replay.keys(2, nudge_right, until: 60).game
   expect game.try_thumbs_up() == (515, 530) and game.parent.breath == 919
   expect game.child.skills.at(Situation { side: :right, depth: :slight, tempo: :steady }) == 34
   _ = game.run(9)
@@ -516,14 +478,13 @@ test "a thumbs-up adds a save's confidence again, and leaves breath, skill and t
 
 test "the chance of a thumbs-up is gone 20 ticks after the save" {
   (tick, confidence) = each((70, 530), (71, 515))
-  var game = nudged(2, until: tick)
+  var game = replay.keys(2, nudge_right, until: tick).game
   expect game.try_thumbs_up() == (515, confidence)
 }
 
 test "each save earns one thumbs-up, however often T is pressed" {
   presses = each(1, 3)
-  var game = Game.new(2), worked_after = List<Int>()
-  _ = game.act(:grab)
+  var game = replay.keys(2, "0:_").game, worked_after = List<Int>()
   for tick in 1..=100 {
     _ = game.tick()
     if tick == 15 { _ = game.act(:let_go) }
@@ -538,7 +499,8 @@ test "each save earns one thumbs-up, however often T is pressed" {
 }
 
 test "the next wobble ends the chance, and its own save makes up for nothing" {
-  var in_time = nudged(82, until: 88), late = nudged(82, until: 89)
+  var in_time = replay.keys(82, nudge_right, until: 88).game
+  var late = replay.keys(82, nudge_right, until: 89).game
   expect in_time.try_thumbs_up() == (530, 545)
   expect late.wobble.is_under_way() and late.try_thumbs_up() == (530, 530)
   _ = late.run(16)
@@ -546,22 +508,19 @@ test "the next wobble ends the chance, and its own save makes up for nothing" {
 }
 
 test "the chance doesn't come back after a wobble that the parent caught" {
-  var game = nudged(82, until: 89)
-  _ = game.act(:grab)
+  var game = replay.keys(82, "{nudge_right} 89:_").game
   expect game.next_event() == :steadied and game.ticks < 105
   expect game.try_thumbs_up() == (530, 530)
 }
 
 test "a thumbs-up for a hard lean adds 30" {
-  var game = nudged(82, until: 115)
-  for action in [Action.set_strength(6), :nudge(:right)] { _ = game.act(action) }
-  _ = game.run(38)
+  var game = replay.keys(82, "{nudge_right} 115:6→", until: 153).game
   expect game.try_thumbs_up() == (575, 605)
 }
 
 // A child with this much confidence has just saved a wobble that reached this lean.
 fn just_saved(lean: Int, confidence: Int) -> Game {
-  var game = released_at(410)
+  var game = at_lean(410)
   _ = game.wobble.watch(Sample { lean, speed: 250, is_touched: false })
   expect game.next_event() is :recovered(_)
 
@@ -585,22 +544,18 @@ test "a thumbs-up adds 15, 30 or 45, even past half, but stops at full" {
 }
 
 test "a thumbs-up works from far behind" {
-  var game = nudged(2, until: 20)
-  for _ in 0..2 { _ = game.act(:slow_down) }
-  _ = game.run(31)
+  var game = replay.keys(2, "{nudge_right}↓↓", until: 51).game
   expect game.parent.gap == 7995 and game.try_thumbs_up() == (515, 530)
 }
 
 test "a thumbs-up works with no breath left" {
-  var game = nudged(2, until: 51)
+  var game = replay.keys(2, nudge_right, until: 51).game
   while not game.parent.is_winded { game.parent.follow(game.parent.pace.speed) }
   expect game.parent.breath == 0 and game.try_thumbs_up() == (515, 530)
 }
 
 test "a thumbs-up works with the seat held, but not once the bicycle has stopped" {
-  var game = nudged(2, until: 51)
-  for action in [Action.grab, :slow_down, :slow_down] { _ = game.act(action) }
-  _ = game.run(4)
+  var game = replay.keys(2, "{nudge_right} 51:_↓↓", until: 55).game
   var held = copy game
   expect held.parent.is_holding and held.try_thumbs_up() == (515, 530)
 
@@ -613,8 +568,7 @@ test "a thumbs-up works with the seat held, but not once the bicycle has stopped
 }
 
 test "a wobble that was touched earns no thumbs-up" {
-  var game = nudged(2, until: 30)
-  _ = game.act(:grab)
+  var game = replay.keys(2, "{nudge_right} 30:_").game
   for tick in 31..=45 {
     expect (game.tick() is :steadied) == (tick == 33)
     expect game.act(:thumbs_up) is none and game.child.confidence == 500
@@ -623,7 +577,7 @@ test "a wobble that was touched earns no thumbs-up" {
 
 test "dusk ends the chance, even for a save on the afternoon's last tick" {
   ticks_left = each(1, 5)
-  var game = nudged(2, until: 50)
+  var game = replay.keys(2, nudge_right, until: 50).game
   game.ticks = afternoon_ticks - ticks_left
   _ = game.run(ticks_left)
   expect game.phase is :dusk and game.try_thumbs_up() == (515, 515)
@@ -634,7 +588,7 @@ test "dusk ends the chance, even for a save on the afternoon's last tick" {
 test "a save in the last ride earns no thumbs-up, since that would help" {
   var saves = 0
   for seed in 0..20 {
-    var game = at_last_ride(seed)
+    var game = replay.keys(seed, "0:l↵").game
     while game.phase is :last_ride {
       if game.tick() is :recovered(_) { saves += 1 }
       before = copy game.child
@@ -661,7 +615,7 @@ fn master_of(situations: [Situation], confidence: Int = 500) -> Child {
 // After plenty of saves, the last ride has a wobble of these leans and speeds. Then comes the
 // fall's own tick, which is to the right and fast.
 fn verdict_after(rider: Child, wobble: [(Int, Speed)]) -> Text {
-  var game = at_last_ride(1)
+  var game = replay.keys(1, "0:l↵").game
   (game.child, game.recoveries) = (rider, 15)
   for (lean, speed) in wobble {
     _ = game.wobble.watch(Sample { lean, speed, is_touched: false })

@@ -2,6 +2,7 @@
 import random
 import ./bike { Side }
 import ./game { Action, Game, NudgeStrength }
+import ./replay
 
 data Outcome { deepest_lean: Int, is_lesson: Bool }
 
@@ -25,12 +26,7 @@ fn outcome(start: Game) -> Outcome? {
 fn check_softened_wobbles(strength: NudgeStrength) -> Int {
   var softened = 0
   for seed in 0..1500 {
-    var state = Game.new(seed)
-    _ = state.act(:set_strength(strength))
-    _ = state.act(:grab)
-    for _ in 0..15 { _ = state.tick() }
-    _ = state.act(:let_go)
-
+    var state = replay.keys(seed, "0:{strength}_ 15:x").game
     while state.phase is :riding and state.ticks < 100 {
       _ = state.tick()
       alone = outcome(state) else continue
@@ -137,8 +133,7 @@ fn keep_up(state: Game) -> List<Action> {
 
 // Checks each tick of an afternoon of random touches, and returns how many lessons it had.
 fn check_afternoon(seed: Int, strength: NudgeStrength) -> Int {
-  var rng = random.new(seed), state = Game.new(seed), ride = List<Seen>()
-  _ = state.act(:set_strength(strength))
+  var rng = random.new(seed), state = replay.keys(seed, "0:{strength}").game, ride = List<Seen>()
   while state.ticks < 2399 {
     // Most touches come before a wobble, where it's hardest to say what they did.
     var keys = keep_up(state)

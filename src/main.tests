@@ -3,8 +3,8 @@ import sockets { FakeSignals }
 import system { FakeEnv, FakeLog, FakeStdin, FakeStdout }
 import unix { FakeTerminal }
 import extra/tui
-import ./game { Game }
 import ./gauges
+import ./replay
 
 with Env = FakeEnv.new(),
   Log = FakeLog.new(),
@@ -62,10 +62,7 @@ fn watch_last_ride(arguments: List<Text>) {
 
 // How long that ride lasts in the game itself.
 fn solo_with(seed: Int) -> Text {
-  var state = Game.new(seed)
-  for action in [game.Action.end_practice, :start_last_ride] { _ = state.act(action) }
-  while state.phase is :last_ride { _ = state.tick() }
-  gauges.seconds(state.solo.longest)
+  gauges.seconds(replay.to_the_end(seed, "0:l↵").game.solo.longest)
 }
 
 test "--seed chooses the luck" {
