@@ -1,93 +1,62 @@
 import extra/tui { Frame }
-import ./calls { Call }
-import ./replay
+import ./replay { nudge_right }
 import ./scene
 import ./skills { Situation }
 import ./teacher
 
-fn App.run(edit self, ticks: Int) {
-  for _ in 0..ticks { @tick() }
-}
-
 test "the child starts by asking for a promise, and then falls silent" {
-  var app = App.new(1)
-  app.run(1)
+  var app = replay.keys(1, "", until: 1)
   expect app.speaking() == "Promise you won't let go?"
-  app.run(speech_ticks)
+  replay.wait(edit app, speech_ticks)
   expect app.speaking() is none
 }
 
 test "a long hold gets a warning" {
-  var app = App.new(1)
-  app.act(:grab)
-  app.run(29)
+  var app = replay.keys(1, "0:_", until: 29)
   expect app.advice().tone is :plain
-  app.run(1)
+  replay.wait(edit app, 1)
   expect app.advice().text.contains("lean on you")
 }
 
 test "a grab from too far away says why it failed" {
-  var app = App.new(1)
-  app.act(:grab)
-  app.run(20)
-  for action in [Action.let_go, :slow_down, :slow_down] { app.act(action) }
-  app.run(3)
-  app.act(:grab)
-  expect app.advice().text.contains("can't reach")
+  expect replay.keys(1, "0:_ 20:x↓↓ 23:_").advice().text.contains("can't reach")
 }
 
 test "a pause stops time and the parent's hands" {
   var app = App.new(1)
   app.is_paused = true
   app.act(:grab)
-  app.run(10)
+  replay.wait(edit app, 10)
   expect app.game.ticks == 0 and app.game.phase is :standing
 }
 
 test "the next afternoon has the next seed and the same colors" {
   (seed, next) = each((4, 5), (Int.max_value(), Int.min_value()))
-  var app = App.new(seed, has_color: false)
-  for action in [Action.end_practice, :start_last_ride] { app.act(action) }
-  app.run(1000)
+  var app = replay.keys(seed, "0:l↵", until: 1000, has_color: false)
   app.play_again()
   expect app.seed == next and not app.has_color and app.game.phase is :standing
 }
 
-// The parent has just let go at a jog.
-fn released(seed: Int = 1) -> App {
-  var app = App.new(seed)
-  app.act(:grab)
-  app.run(20)
-  app.act(:let_go)
-  app.run(1)
-  app
-}
-
 test "a wobble is pointed out, along with whether it could still be a lesson" {
-  var app = released()
-  app.act(:nudge(:left))
-  app.run(5)
+  var app = replay.keys(1, "0:_ 20:x 21:←", until: 26)
   expect app.advice().text == "A wobble! Can Robin save it? Space grabs the seat."
   app.act(:nudge(:right))
-  app.run(1)
+  replay.wait(edit app, 1)
   expect app.game.wobble.is_under_way()
   expect app.advice().text == "A wobble! You touched it, so it won't teach. Space grabs the seat."
 }
 
 test "the parent is told that a grab cost the lesson, for two seconds" {
-  var app = released()
-  app.act(:nudge(:left))
-  app.run(5)
-  app.act(:grab)
+  var app = replay.keys(1, "0:_ 20:x 21:← 26:_")
   while app.game.wobble.is_under_way() { app.tick() }
-  app.run(19)
+  replay.wait(edit app, 19)
   expect app.advice().text == "You touched the seat, so Robin didn't learn from that one."
-  app.run(1)
+  replay.wait(edit app, 1)
   expect not app.advice().text.contains("You touched")
 }
 
 test "a fall gets a warning and a cry" {
-  var app = released()
+  var app = replay.keys(1, "0:_ 20:x", until: 21)
   while app.game.phase is :riding {
     app.act(:nudge(:left))
     app.tick()
@@ -101,7 +70,7 @@ test "a child who has made it rides out of sight, and the totals stay as they we
   var app = App { ..App.new(1), game: won }
   for _ in 0..12 {
     var frame = Frame.new((39, 16))
-    app.run(10)
+    replay.wait(edit app, 10)
     scene.draw(edit frame, app)
   }
 
@@ -110,32 +79,24 @@ test "a child who has made it rides out of sight, and the totals stay as they we
 }
 
 test "a failed grab is no longer reported once the seat is held" {
-  var app = released()
-  for _ in 0..2 { app.act(:slow_down) }
-  app.run(3)
-  app.act(:grab)
-  for _ in 0..4 { app.act(:speed_up) }
-  app.run(1)
-  app.act(:grab)
+  app = replay.keys(1, "0:_ 20:x 21:↓↓ 24:_↑↑↑↑ 25:_")
   expect app.game.parent.is_holding
   expect app.advice().text == "You have the seat. Press X to let go."
 }
 
 test "a parent who is out of breath isn't told to run faster" {
-  var app = App.new(8)
-  for action in [Action.grab, :speed_up, :speed_up] { app.act(action) }
+  var app = replay.keys(8, "0:_↑↑")
   while not app.game.parent.is_winded { app.tick() }
   app.act(:let_go)
-  app.run(5)
+  replay.wait(edit app, 5)
   app.act(:grab)
   expect app.advice().text == "You can't reach! You're out of breath, and can only walk."
 }
 
 test "praise for one wobble doesn't hide the next" {
-  var app = released(seed: 2)
-  app.act(:nudge(:left))
+  var app = replay.keys(2, "0:_ 20:x 21:←")
   while app.game.recoveries == 0 { app.tick() }
-  app.run(5)
+  replay.wait(edit app, 5)
   expect app.advice().tone is :good
 
   app.act(:nudge(:right))
@@ -144,9 +105,7 @@ test "praise for one wobble doesn't hide the next" {
 }
 
 test "a parent who only pushed Robin further over isn't told that they saved the wobble" {
-  var app = released()
-  app.act(:nudge(:left))
-  app.run(5)
+  var app = replay.keys(1, "0:_ 20:x 21:←", until: 26)
   while app.game.bike.lean < -450 { app.tick() }
   expect app.game.wobble.is_under_way()
 
@@ -156,19 +115,9 @@ test "a parent who only pushed Robin further over isn't told that they saved the
   expect app.advice().text == "You touched the seat, so Robin didn't learn from that one."
 }
 
-// The parent pushes off, lets go after 15 ticks, and does nothing more until this tick has passed.
-fn started(seed: Int, until: Int) -> App {
-  var app = App.new(seed)
-  app.act(:grab)
-  app.run(15)
-  app.act(:let_go)
-  app.run(until - 15)
-  app
-}
-
 // Runs to the tick on which a wobble has to end.
 fn App.finish_wobble(edit self, on_tick: Int) {
-  @run(on_tick - 1 - @game.ticks)
+  replay.wait(edit self, on_tick - 1 - @game.ticks)
   expect @game.wobble.is_under_way()
   @tick()
   expect not @game.wobble.is_under_way()
@@ -187,14 +136,15 @@ fn App.expect_slight_right_lesson(self) {
 }
 
 test "a nudge that prevents a fall is help, even within 4°" {
-  expect started(159, until: 33).game.falls == 0 and started(159, until: 34).game.falls == 1
+  expect replay.keys(159, "0:_ 15:x", until: 33).game.falls == 0
+  expect replay.keys(159, "0:_ 15:x", until: 34).game.falls == 1
 
-  var app = started(159, until: 18)
+  var app = replay.keys(159, "0:_ 15:x", until: 18)
   expect app.game.bike.lean == 322
   app.act(:nudge(:left))
-  app.run(2)
+  replay.wait(edit app, 2)
   expect not app.game.wobble.is_under_way()
-  app.run(1)
+  replay.wait(edit app, 1)
   expect app.game.wobble.is_under_way()
   app.finish_wobble(on_tick: 23)
   app.expect_no_lesson()
@@ -202,14 +152,13 @@ test "a nudge that prevents a fall is help, even within 4°" {
 }
 
 test "a nudge against a jolt is help, even on the jolt's own tick" {
-  var app = started(509, until: 24)
-  app.act(:nudge(:right))
+  var app = replay.keys(509, "0:_ 15:x 24:→")
   app.finish_wobble(on_tick: 33)
   app.expect_no_lesson()
 }
 
 test "a wobble that a nudge started from dead upright is a lesson" {
-  var app = started(2, until: 20)
+  var app = replay.keys(2, "0:_ 15:x", until: 20)
   expect app.game.bike.lean == 0
   app.act(:nudge(:right))
   app.finish_wobble(on_tick: 51)
@@ -217,8 +166,7 @@ test "a wobble that a nudge started from dead upright is a lesson" {
 }
 
 test "help with one jolt is forgotten at the next" {
-  var app = started(142, until: 18)
-  app.act(:nudge(:left))
+  var app = replay.keys(142, "0:_ 15:x 18:←")
   app.finish_wobble(on_tick: 38)
   app.expect_slight_right_lesson()
 }
@@ -226,15 +174,12 @@ test "help with one jolt is forgotten at the next" {
 const hard_right = Situation { side: :right, depth: :hard, tempo: :steady }
 
 // Robin has mastered a slight right lean, and the parent presses these keys after tick 115.
-fn after_mastering_slight_leans(actions: [Action]) -> App {
-  var app = started(82, until: 20)
-  app.act(:nudge(:right))
-  app.run(85)
-  expect app.game.child.skills.at(Situation { ..hard_right, depth: :slight }) == 100
-  expect app.game.child.skills.at(hard_right) == 15
-  app.run(10)
-  for action in actions { app.act(action) }
-  app
+fn after_mastering_slight_leans(keys: Str) -> App {
+  script = "0:_ 15:x 20:→ 115:{keys}"
+  skills = replay.keys(82, script, until: 105).game.child.skills
+  expect skills.at(Situation { ..hard_right, depth: :slight }) == 100
+    and skills.at(hard_right) == 15
+  replay.keys(82, script)
 }
 
 // Returns the furthest that the bicycle leans to the right, up to this tick.
@@ -249,20 +194,19 @@ fn App.furthest_right(edit self, until: Int) -> Int {
 }
 
 test "the gentlest nudge starts no wobble once slight leans are mastered, even if 9 follows it" {
-  keys: List<List<Action>> = [[:nudge(:right)], [:nudge(:right), :set_strength(9)]]
-  var app = after_mastering_slight_leans(keys[each(0..2)])
+  var app = after_mastering_slight_leans(each("→", "→9"))
   expect app.furthest_right(until: 125) == 365
 }
 
 test "a nudge at 6 then starts a hard lean, which is a lesson" {
-  var app = after_mastering_slight_leans([:set_strength(6), :nudge(:right)])
+  var app = after_mastering_slight_leans("6→")
   expect app.furthest_right(until: 150) == 1554
   app.finish_wobble(on_tick: 153)
   expect app.game.child.skills.at(hard_right) == 49
 }
 
 test "a nudge at 9 ends in a fall, and the strength is still 9 once Robin is up" {
-  var app = after_mastering_slight_leans([:set_strength(9), :nudge(:right)])
+  var app = after_mastering_slight_leans("9→")
   while app.game.phase is :riding { app.tick() }
   expect app.game.ticks == 132 and app.game.falls == 1
   while app.game.phase is not :standing { app.tick() }
@@ -273,10 +217,9 @@ const no_breath = "You haven't the breath to call."
 
 // The parent sprints with the seat held until there's too little breath for a call, and calls.
 fn refused_for_breath(seed: Int) -> App {
-  var app = App.new(seed)
-  for action in [Action.grab, :speed_up, :speed_up] { app.act(action) }
+  var app = replay.keys(seed, "0:_↑↑")
   while not app.game.parent.is_winded { app.tick() }
-  app.run(20)
+  replay.wait(edit app, 20)
   app.act(:call(:slower))
   app
 }
@@ -305,8 +248,7 @@ test "a refusal stays for two seconds, even through a jolt, but gives way to a w
 }
 
 test "a refusal that went out of date doesn't come back when a call succeeds" {
-  var app = App.new(1)
-  app.act(:grab)
+  var app = replay.keys(1, "0:_")
   while app.game.parent.breath > 40 { app.tick() }
   app.act(:call(:slower))
   expect app.advice().text == no_breath
@@ -319,15 +261,11 @@ test "a refusal that went out of date doesn't come back when a call succeeds" {
 }
 
 test "Robin answers a call for two seconds, from the tick of heeding it" {
-  (seed, call, heeded_on, answer) =
-    each((267, Call.slower, 31, "Okay, slowing down!"), (2, Call.faster, 52, "Okay, speeding up!"))
-  var app = started(seed, until: 20)
-  if call is :faster {
-    app.act(:nudge(:right))  // The wobble holds the answer back.
-    app.run(5)
-  }
-
-  app.act(:call(call))
+  (seed, script, heeded_on, answer) = each(
+    (267, "0:_ 15:x 20:s", 31, "Okay, slowing down!"),
+    (2, "0:_ 15:x 20:→ 25:f", 52, "Okay, speeding up!"),  // A wobble holds this answer back.
+  )
+  var app = replay.keys(seed, script)
   while app.game.ticks < 100 {
     expect (app.speaking() == answer) == (heeded_on <= app.game.ticks < heeded_on + 20)
     app.tick()
@@ -336,16 +274,8 @@ test "Robin answers a call for two seconds, from the tick of heeding it" {
 
 const saw_it = "You saw it!"
 
-// Nudges to the right after tick 20, and waits. Robin saves that wobble on tick 51.
-fn nudged(until: Int) -> App {
-  var app = started(2, until: 20)
-  app.act(:nudge(:right))
-  app.run(until - 20)
-  app
-}
-
 test "Robin answers a thumbs-up for two seconds, however often T repeats" {
-  var app = nudged(until: 51)
+  var app = replay.keys(2, nudge_right, until: 51)
   for age in 0..=20 {
     app.act(:thumbs_up)
     expect (app.speaking() == saw_it) == (age < 20)
@@ -355,7 +285,8 @@ test "Robin answers a thumbs-up for two seconds, however often T repeats" {
 
 test "a thumbs-up leaves the advice as it was, and one that's too late gets no answer" {
   tick = each(51, 70, 71)
-  var app = nudged(until: tick), silent = nudged(until: tick)
+  var app = replay.keys(2, nudge_right, until: tick)
+  var silent = replay.keys(2, nudge_right, until: tick)
   app.act(:thumbs_up)
   expect app.speaking() == if tick < 71 { some(saw_it) } else { silent.speaking() }
   for _ in 0..2 {
@@ -379,12 +310,9 @@ test "Robin answers a thumbs-up even at full confidence" {
 }
 
 test "the answer to a call covers the answer to a thumbs-up, as it does any other cry" {
-  var app = nudged(until: 25)
-  app.act(:call(:faster))
-  app.run(30)
-  app.act(:thumbs_up)
+  var app = replay.keys(2, "{nudge_right} 25:f 55:t")
   expect app.game.child.confidence == 530 and app.speaking() == "Okay, speeding up!"
-  app.run(17)
+  replay.wait(edit app, 17)
   expect app.speaking() == saw_it
 }
 
@@ -468,7 +396,7 @@ test "whatever happened in practice, all that Robin says in the last ride suits 
   }
 
   app.act(:end_practice)
-  app.run(speech_ticks)
+  replay.wait(edit app, speech_ticks)
   app.act(:start_last_ride)
   while app.ticks_since_end <= speech_ticks {
     app.tick()

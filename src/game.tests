@@ -1,5 +1,5 @@
 import ./remarks
-import ./replay
+import ./replay { nudge_right }
 
 fn Game.run(edit self, ticks: Int) -> List<Event> {
   var events = List<Event>()
@@ -455,10 +455,6 @@ test "a call that would do nothing isn't refused either" {
   expect game.accepts(:slower)
   expect game.act(:call(each(Call.all))) is none and game.parent.breath == 1
 }
-
-// With seed 2, Robin saves this nudge's wobble on tick 51. With seed 82, Robin saves a second on
-// tick 85, and a third lasts from 89 to 105.
-const nudge_right = "0:_ 15:x 20:→"
 
 // Presses T, and returns the confidence before and after.
 fn Game.try_thumbs_up(edit self) -> (Int, Int) {

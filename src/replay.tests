@@ -21,14 +21,14 @@ fn action_for(key: Char) -> Action {
   }
 }
 
-fn play(seed: Int, script: Str, until: Int?, after_tick: fn(Int, App)) -> App {
+fn play(seed: Int, script: Str, until: Int?, has_color: Bool, after_tick: fn(Int, App)) -> App {
   var typed_after = Map<Int, Text>()
   for step in script.words() {
     (digits, some(typed)) = step.cut(':') else panic("{step} has no keys")
     typed_after.get_or_insert(digits.to_int() else panic("{step} has no tick"), "").add(typed)
   }
 
-  var app = App.new(seed)
+  var app = App.new(seed, has_color)
   for tick in 0..=(until else typed_after.keys().max() else 0) {
     if tick > 0 {
       app.tick()
@@ -42,8 +42,8 @@ fn play(seed: Int, script: Str, until: Int?, after_tick: fn(Int, App)) -> App {
 }
 
 // Plays as far as the last key, or else to the end of tick `until` and the keys that follow it.
-pub fn keys(seed: Int, script: Str, until: Int? = none) -> App {
-  play(seed, script, until, (_, _) => {})
+pub fn keys(seed: Int, script: Str, until: Int? = none, has_color: Bool = true) -> App {
+  play(seed, script, until, has_color, (_, _) => {})
 }
 
 // Plays keys that start the last ride, and watches it.
@@ -51,6 +51,10 @@ pub fn to_the_end(seed: Int, script: Str) -> App {
   var app = keys(seed, script)
   while app.game.phase is :last_ride { app.tick() }
   app
+}
+
+pub fn wait(edit app: App, ticks: Int) {
+  for _ in 0..ticks { app.tick() }
 }
 
 // Returns each run of ticks on which `words` are the same, with its first tick and its last.
@@ -61,7 +65,7 @@ pub fn transcript(
   words: fn(App) -> Text?,
 ) -> List<(Int, Int, Text)> {
   var runs = List<(Int, Int, Text)>()
-  _ = play(seed, script, until, (tick, app) => {
+  _ = play(seed, script, until, has_color: true, (tick, app) => {
     now = words(app) else return
     if edit runs.last() is some(run) and run.1 == tick - 1 and run.2 == now {
       run.1 = tick
@@ -100,6 +104,10 @@ pub fn at_random(seed: Int, mix: Mix, watch: fn(App, Step)) {
     watch(app, :ticked)
   }
 }
+
+// With seed 2, Robin saves this nudge's wobble on tick 51. With seed 82, Robin saves a second on
+// tick 85, and a third lasts from 89 to 105.
+pub const nudge_right = "0:_ 15:x 20:→"
 
 // With seed 1650, these teach right leans at a steady speed, and then cause four falls.
 pub const mastered_but_unsure = """

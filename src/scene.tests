@@ -1,4 +1,4 @@
-import ./bike
+import ./replay
 
 fn silhouette(state: App) -> List<Text> {
   var frame = Frame.new((48, 20))
@@ -13,20 +13,13 @@ fn helmet_column(state: App) -> Int {
 }
 
 test "the child's head goes the way that the bicycle leans" {
-  var state = App.new(1, has_color: false)
-  state.act(:grab)
-  for _ in 0..20 { state.tick() }
-  upright = helmet_column(state)
-
-  side = each(bike.Side.all)
-  state.act(:let_go)
-  state.act(:nudge(side))
-  for _ in 0..8 { state.tick() }
-  expect (helmet_column(state) - upright) * side.sign >= 2
+  (nudge, toward) = each(("←", -1), ("→", 1))
+  upright = replay.keys(1, "0:_", until: 20, has_color: false)
+  leaning = replay.keys(1, "0:_ 20:x{nudge}", until: 28, has_color: false)
+  expect (helmet_column(leaning) - helmet_column(upright)) * toward >= 2
 }
 
 test "the child's words are shown above the picture" {
-  var state = App.new(1, has_color: false)
-  state.tick()
+  state = replay.keys(1, "", until: 1, has_color: false)
   expect silhouette(state)[1].trim() == "“Promise you won't let go?”"
 }

@@ -2,12 +2,14 @@
 
 import random
 import ./parent
-import ./replay
+import ./replay { nudge_right }
 
 type Player { state: App, session: ui.Session }
 
-fn Player.new(size: (Int, Int) = (80, 24)) -> Player {
-  Player { state: App.new(1), session: ui.Session.new(size) }
+const smallest = (min_columns, min_rows)
+
+fn Player.new(size: (Int, Int) = (80, 24), take state: App = App.new(1)) -> Player {
+  Player { state, session: ui.Session.new(size) }
 }
 
 fn Player.look(edit self) -> Text {
@@ -67,7 +69,7 @@ test "P pauses and resumes" {
 }
 
 test "the smallest window shows every reading in full" {
-  var player = Player.new((min_columns, min_rows))
+  var player = Player.new(smallest)
   screen = player.play(" ", 20)
   for reading in [
     "2:02 pm", "Longest 0.0 s", "▲▲·· jog", "0.4 m, held", "then bends left", "Q quit",
@@ -87,24 +89,21 @@ test "time stands still in a window that's too small" {
 }
 
 test "the skill grid shows a lesson under its own lean and speed" {
-  var player = Player.new()
-  _ = player.play(" ", 20)
-  _ = player.play("x", 1)
+  var player = Player.new(state: replay.keys(1, "0:_ 20:x", until: 21))
   screen = player.play(left, 32)
   expect screen.contains("Robin saved a slight left lean at a steady speed!")
   expect screen.contains("steady    ·   5  34   ·   ·   ·")
 }
 
 test "a pause shows all of the instructions, even in the smallest window, and Enter ends it" {
-  var player = Player.new((min_columns, min_rows))
+  var player = Player.new(smallest)
   screen = player.play("p")
   expect screen.contains("Press Enter to play.") and not screen.contains("…")
   expect not player.play("\r").contains("Press Enter")
 }
 
 test "the key line and the instructions give the keys for strength and calls, in full" {
-  var player = Player.new((min_columns, min_rows))
-  player.state = App.new(1, has_color: each(true, false))
+  var player = Player.new(smallest, App.new(1, has_color: each(true, false)))
   expect player.look()
     .contains(" Space push off  1-9 strength  L skip to the last ride  P pause  Q quit")
   expect player.play(" ")
@@ -132,7 +131,7 @@ test "the last ride waits for Enter, whatever else is still being pressed" {
 }
 
 test "the ending gives a verdict and the totals, and only then does R start again" {
-  var player = Player.new((min_columns, min_rows))
+  var player = Player.new(smallest)
   expect player.play("l\rr").contains("Hands in your pockets")
   screen = player.play("", 200)
   expect screen.contains("Not today. Robin needed more wobbles to save alone.")
@@ -183,7 +182,7 @@ test "every frame is drawn through 5,000 keys of every kind, and Q then quits" {
 }
 
 test "the header and the ending go on showing the longest solo after it has ended" {
-  var player = Player.new((min_columns, min_rows))
+  var player = Player.new(smallest)
   _ = player.play(" ", 10)
   expect player.play("x", 7).contains("Solo 0.6 s  Longest 0.6 s")
   expect player.play(" ", 1).contains("Solo 0.0 s  Longest 0.6 s")
@@ -205,9 +204,7 @@ test "a tick is a tenth of a second, whatever is pressed meanwhile" {
 }
 
 test "the bar under the picture shows the lean as it is now" {
-  var player = Player.new()
-  _ = player.play(" ", 20)
-  _ = player.play("x", 1)
+  var player = Player.new(state: replay.keys(1, "0:_ 20:x", until: 21))
   (key, bar) = each(
     (left, "[──────────────████─────────────────]"),
     (right, "[─────────────────████──────────────]"),
@@ -256,7 +253,7 @@ fn Player.snapshot(self) -> (Bool, Phase, Int, parent.Parent, game.Nudge?, Int) 
 
 test "in every phase, only Q does anything in a window that's too small" {
   (keys, ticks) = each(("", 0), (" ", 5), (" x", 45), ("l", 0), ("l\r", 5), ("l\r", 100))
-  var player = Player.new((min_columns, min_rows))
+  var player = Player.new(smallest)
   _ = player.play(keys, ticks)
   player.state.is_paused = each(false, true)
   player.session.resize(each((min_columns - 1, min_rows), (min_columns, min_rows - 1), (1, 1)))
@@ -273,31 +270,22 @@ test "in every phase, only Q does anything in a window that's too small" {
 
 const touched_warning = "A wobble! You touched it, so it won't teach. Space grabs the seat."
 
-// In the narrowest window, pushes off, lets go after 15 ticks, and waits until this tick has
-// passed.
-fn Player.started(seed: Int, until: Int) -> Player {
-  var player = Player { state: App.new(seed), session: ui.Session.new((min_columns, min_rows)) }
-  _ = player.play(" ", 15)
-  _ = player.play("x", until - 15)
-  player
-}
-
 test "a wobble that was nudged gets a warning right up to the fall" {
-  var player = Player.started(159, until: 21)
+  var player = Player.new(smallest, replay.keys(159, "0:_ 15:x", until: 21))
   expect player.play(right).contains("A wobble! Can Robin save it? Space grabs the seat.")
   for _ in 22..=28 { expect player.play("", 1).contains(touched_warning) }
   expect player.play("", 1).contains("A fall") and player.state.game.ticks == 29
 }
 
 test "so does one that was softened before it began" {
-  var player = Player.started(159, until: 18)
+  var player = Player.new(smallest, replay.keys(159, "0:_ 15:x", until: 18))
   expect player.play(left, 2).contains("Robin is riding. Stay close.")
   for _ in 21..=22 { expect player.play("", 1).contains(touched_warning) }
   expect player.play("", 1).contains("You touched the seat, so Robin didn't learn from that one.")
 }
 
 test "the readings show a call as waiting, and then with its seconds left" {
-  var player = Player.started(267, until: 20)
+  var player = Player.new(smallest, replay.keys(267, "0:_ 15:x", until: 20))
   screen = player.play("s", 10)
   expect screen.contains("Slower! waiting") and not screen.contains("Okay")
   heeded = player.play("", 1)
@@ -308,9 +296,7 @@ test "the readings show a call as waiting, and then with its seconds left" {
 }
 
 test "the smallest window has room for two calls and the strength, with or without color" {
-  var player = Player.new((min_columns, min_rows))
-  player.state = App.new(1, has_color: each(true, false))
-  _ = player.play(" s", 11)
+  var player = Player.new(smallest, replay.keys(1, "0:_s", until: 11, has_color: each(true, false)))
   screen = player.play("f7")
   for reading in [
     "Slower! 10 s, Faster! waiting",
@@ -325,19 +311,15 @@ test "the smallest window has room for two calls and the strength, with or witho
   expect not screen.contains("…")
 }
 
-// Stands until the afternoon is nearly over, and then holds on. It types the keys after this tick.
-fn Player.at_dusk(keys: Str, after: Int) -> Player {
-  var player = Player { state: App.new(267), session: ui.Session.new((min_columns, min_rows)) }
-  for _ in 0..2375 { player.state.tick() }
-  _ = player.play(" ", after - 2375)
-  _ = player.play(keys, 2399 - after)
-  player
+// Stands until the afternoon is nearly over, holds on, and presses the keys after this tick.
+fn a_tick_before_dusk(keys: Str, after: Int) -> Player {
+  Player.new(smallest, replay.keys(267, "2375:_ {after}:{keys}", until: 2399))
 }
 
 test "no call or strength changes the last ride on the screen, or the next afternoon" {
   (keys, after, reading) =
     each(("9f", 2380, "Faster! 10 s"), ("9f", 2395, "Faster! waiting"), ("", 2380, "strength 1"))
-  var plain = Player.at_dusk("", after), meddling = Player.at_dusk(keys, after)
+  var plain = a_tick_before_dusk("", after), meddling = a_tick_before_dusk(keys, after)
   expect meddling.look().contains(reading)
   expect meddling.play("", 1) == plain.play("", 1)
   expect meddling.play("\r") == plain.play("\r") and plain.state.game.phase is :last_ride
@@ -351,27 +333,20 @@ test "no call or strength changes the last ride on the screen, or the next after
   expect meddling.play("r").contains("Nudge        strength 1")
 }
 
-// Nudges to the right after tick 20, and waits. Robin saves that wobble on tick 51.
-fn Player.nudged(until: Int) -> Player {
-  var player = Player.started(2, until: 20)
-  _ = player.play(right, until - 20)
-  player
-}
-
 test "T gives a thumbs-up, in either case" {
-  var player = Player.nudged(until: 51)
+  var player = Player.new(smallest, replay.keys(2, nudge_right, until: 51))
   _ = player.play(each("t", "T"))
   expect player.state.game.child.confidence == 530
 }
 
 test "T does nothing in a pause or a window that's too small, and the chance waits" {
-  var player = Player.nudged(until: 51)
+  var player = Player.new(smallest, replay.keys(2, nudge_right, until: 51))
   if each(true, false) { player.state.is_paused = true } else { player.session.resize((40, 10)) }
   _ = player.play("t", 30)
   expect player.state.game.child.confidence == 515
 
   player.state.is_paused = false
-  player.session.resize((min_columns, min_rows))
+  player.session.resize(smallest)
   _ = player.play("t")
   expect player.state.game.child.confidence == 530
 }
@@ -379,7 +354,7 @@ test "T does nothing in a pause or a window that's too small, and the chance wai
 const riding_keys = " Space grab  X let go  ←→ 1-9 nudge  ↑↓ pace  S/F call "
 
 test "the key line gives T from the save until the thumbs-up, or until it's too late" {
-  var player = Player.nudged(until: 50)
+  var player = Player.new(smallest, replay.keys(2, nudge_right, until: 50))
   expect player.look().contains("{riding_keys} P pause  Q quit")
   expect player.play("", 1).contains("{riding_keys} T thumbs-up")
   expect player.play("", 19).contains("{riding_keys} T thumbs-up")
@@ -391,7 +366,7 @@ test "the key line gives T from the save until the thumbs-up, or until it's too 
 }
 
 test "P and Q still work while the key line leaves them out" {
-  var player = Player.nudged(until: 51)
+  var player = Player.new(smallest, replay.keys(2, nudge_right, until: 51))
   screen = player.play("p")
   expect screen.contains("Enter play  Q quit") and not screen.contains("T thumbs-up")
   expect player.play("p").contains("T thumbs-up")
@@ -400,7 +375,7 @@ test "P and Q still work while the key line leaves them out" {
 }
 
 test "T changes nothing on the screen in the last ride, where the key line never gives it" {
-  var plain = Player.at_dusk("", after: 2380), meddling = Player.at_dusk("", after: 2380)
+  var plain = a_tick_before_dusk("", after: 2380), meddling = a_tick_before_dusk("", after: 2380)
   expect meddling.play("", 1) == plain.play("", 1) and meddling.play("\r") == plain.play("\r")
   while plain.state.game.phase is :last_ride {
     screen = meddling.play("tT", 1)
@@ -411,8 +386,7 @@ test "T changes nothing on the screen in the last ride, where the key line never
 }
 
 test "the instructions give T along with everything else, in the smallest window" {
-  var player = Player.new((min_columns, min_rows))
-  player.state = App.new(1, has_color: each(true, false))
+  var player = Player.new(smallest, App.new(1, has_color: each(true, false)))
   screen = player.play("p")
   for line in [
     "╭ You Can Let Go Now",
@@ -439,13 +413,11 @@ test "the instructions give T along with everything else, in the smallest window
 }
 
 test "the smallest window has room for the longest verdict" {
-  var player = Player.new((min_columns, min_rows))
-  player.state = replay.to_the_end(1650, replay.mastered_but_unsure)
+  var player = Player.new(smallest, replay.to_the_end(1650, replay.mastered_but_unsure))
   expect player.look().contains("Not today. Robin knew the big leans, but was short of confidence.")
 }
 
 test "and for the cry at a fall in the last ride" {
-  var player = Player.new((min_columns, min_rows))
-  player.state = replay.to_the_end(2, "0:l↵")
+  var player = Player.new(smallest, replay.to_the_end(2, "0:l↵"))
   expect player.look().contains("“But I was doing it!”")
 }
