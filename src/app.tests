@@ -4,12 +4,8 @@ import ./scene
 import ./skills { Situation }
 import ./teacher
 
-test "the child starts by asking for a promise, and then falls silent" {
-  var app = replay.keys(1, "", until: 1)
-  expect app.speaking() == "Promise you won't let go?"
-  replay.wait(edit app, speech_ticks)
-  expect app.speaking() is none
-}
+// The screen's state for a game that a simulated parent has played.
+pub fn showing(take state: Game) -> App { App { ..App.new(1), game: state } }
 
 test "a long hold gets a warning" {
   var app = replay.keys(1, "0:_", until: 29)
@@ -67,7 +63,7 @@ test "a fall gets a warning and a cry" {
 
 test "a child who has made it rides out of sight, and the totals stay as they were" {
   won = teacher.play(:attentive, 1)
-  var app = App { ..App.new(1), game: won }
+  var app = showing(won)
   for _ in 0..12 {
     var frame = Frame.new((39, 16))
     replay.wait(edit app, 10)
@@ -260,62 +256,6 @@ test "a refusal that went out of date doesn't come back when a call succeeds" {
   expect app.game.parent.breath == 3 and app.advice().text != no_breath
 }
 
-test "Robin answers a call for two seconds, from the tick of heeding it" {
-  (seed, script, heeded_on, answer) = each(
-    (267, "0:_ 15:x 20:s", 31, "Okay, slowing down!"),
-    (2, "0:_ 15:x 20:→ 25:f", 52, "Okay, speeding up!"),  // A wobble holds this answer back.
-  )
-  var app = replay.keys(seed, script)
-  while app.game.ticks < 100 {
-    expect (app.speaking() == answer) == (heeded_on <= app.game.ticks < heeded_on + 20)
-    app.tick()
-  }
-}
-
-const saw_it = "You saw it!"
-
-test "Robin answers a thumbs-up for two seconds, however often T repeats" {
-  var app = replay.keys(2, nudge_right, until: 51)
-  for age in 0..=20 {
-    app.act(:thumbs_up)
-    expect (app.speaking() == saw_it) == (age < 20)
-    app.tick()
-  }
-}
-
-test "a thumbs-up leaves the advice as it was, and one that's too late gets no answer" {
-  tick = each(51, 70, 71)
-  var app = replay.keys(2, nudge_right, until: tick)
-  var silent = replay.keys(2, nudge_right, until: tick)
-  app.act(:thumbs_up)
-  expect app.speaking() == if tick < 71 { some(saw_it) } else { silent.speaking() }
-  for _ in 0..2 {
-    expect app.advice() == silent.advice()
-    app.tick()
-    silent.tick()
-  }
-}
-
-test "Robin answers a thumbs-up even at full confidence" {
-  var state = Game.new(1), parent = teacher.Teacher.new(:attentive), saves = 0
-  while state.child.confidence < 1000 or state.recoveries == saves {
-    saves = state.recoveries
-    parent.step(edit state)
-    expect state.is_practicing()
-  }
-
-  var app = App { ..App.new(1), game: state }
-  app.act(:thumbs_up)
-  expect app.speaking() == saw_it and app.game.child.confidence == 1000
-}
-
-test "the answer to a call covers the answer to a thumbs-up, as it does any other cry" {
-  var app = replay.keys(2, "{nudge_right} 25:f 55:t")
-  expect app.game.child.confidence == 530 and app.speaking() == "Okay, speeding up!"
-  replay.wait(edit app, 17)
-  expect app.speaking() == saw_it
-}
-
 fn advice_in(seed: Int, script: Str, until: Int) -> List<(Int, Int, Text)> {
   replay.transcript(seed, script, until, app => app.advice().text)
 }
@@ -349,60 +289,4 @@ test "the advice about a failed grab stays for two seconds, through a jolt" {
 test "advice that a jolt's wobble has ended doesn't come back when dusk cuts that wobble short" {
   expect advice_in(82, "2310:_ 2325:x 2330:→", until: 2400).last_items(3)
     == [(2395, 2398, slight_save), (2399, 2399, wobble_warning), (2400, 2400, "")]
-}
-
-test "Robin doesn't blame me for keeping my hands off in the last ride" {
-  app = replay.to_the_end(2, "0:l↵")
-  expect app.game.bike.distance / 1000 == 26 and app.speaking() == "But I was doing it!"
-  expect app.advice().text == "Not today. Robin needed more wobbles to save alone."
-}
-
-test "a fall in practice still gets the blame, even on the afternoon's last tick" {
-  start = each(0, 2285)
-  var app = replay.keys(2, "{start}:_x")
-  while app.game.falls == 0 { app.tick() }
-  expect app.game.ticks == start + 115 and app.speaking() == "You said you'd hold on!"
-}
-
-const lines_that_suit_no_hands = [
-  "Whoa!",
-  "Uh-oh!",
-  "Wobbly!",
-  "Aaah!",
-  "Eek!",
-  "I did it!",
-  "Did you see that?",
-  "That was me!",
-  "I fixed it!",
-  "Are you watching?",
-  "Look at me! Look at me!",
-  "But I was doing it!",
-  "Ow! My knee!",
-  "Stupid bike!",
-  "Is it bleeding?",
-  "Same time tomorrow?",
-  "You can let go now.",
-]
-
-test "whatever happened in practice, all that Robin says in the last ride suits one with no hands" {
-  var app = App.new(each(0..20))
-  later_cries: List<Str> = ["Ow! My knee!", "Stupid bike!", "Is it bleeding?"]
-  falls = each(0..=8)
-  for fall in 0..falls {
-    for action in [Action.grab, :let_go] { app.act(action) }
-    while app.game.phase is :riding { app.tick() }
-    expect app.speaking() == (["You said you'd hold on!"] + later_cries)[fall % 4]
-    while app.game.phase is :fallen(_) { app.tick() }
-  }
-
-  app.act(:end_practice)
-  replay.wait(edit app, speech_ticks)
-  app.act(:start_last_ride)
-  while app.ticks_since_end <= speech_ticks {
-    app.tick()
-    if app.speaking() is some(line) { expect lines_that_suit_no_hands.has(line) }
-    if app.game.bike.has_fallen() and app.ticks_since_end == 0 {
-      expect app.speaking() == (["But I was doing it!"] + later_cries)[falls % 4]
-    }
-  }
 }

@@ -109,10 +109,15 @@ pub fn at_random(seed: Int, mix: Mix, watch: fn(App, Step)) {
 // tick 85, and a third lasts from 89 to 105.
 pub const nudge_right = "0:_ 15:x 20:→"
 
-// With seed 1650, these teach right leans at a steady speed, and then cause four falls.
-pub const mastered_but_unsure = """
+// With seed 1650, these teach right leans at a steady speed, and end with a hold.
+pub const right_lean_lessons = """
   0:_ 10:x 11:→ 46:9→ 83:→ 123:7→ 213:1→ 252:7→ 269:2→ 323:1→ 368:8→ 381:↑ 389:↑ 395:↓ 421:↑
-  426:↓ 427:↓ 430:→ 432:↑ 441:↓ 485:_ 486:↓ 487:↓ 556:_ 566:x 668:1→ 681:↑ 686:↓ 713:6→ 749:↑
-  754:↓ 772:1→ 795:↑ 800:↓ 818:2→ 836:↑ 841:↓ 853:7→ 920:_ 1020:9x→ 1021:→ 1026:→ 1060:_x→
-  1061:→ 1099:_x→ 1100:→ 1138:_x→ 1139:→ 1177:l↵
+  426:↓ 427:↓ 430:→ 432:↑ 441:↓ 485:_ 486:↓ 487:↓ 556:_
+  """
+
+// These go on to master those leans, cause four falls and start the last ride.
+pub const mastered_but_unsure = """
+  {right_lean_lessons}
+  566:x 668:1→ 681:↑ 686:↓ 713:6→ 749:↑ 754:↓ 772:1→ 795:↑ 800:↓ 818:2→ 836:↑ 841:↓ 853:7→
+  920:_ 1020:9x→ 1021:→ 1026:→ 1060:_x→ 1061:→ 1099:_x→ 1100:→ 1138:_x→ 1139:→ 1177:l↵
   """
