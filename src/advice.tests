@@ -1,10 +1,59 @@
-// Presses keys at random through whole afternoons, and checks each sentence of advice against what
-// is really happening.
 import ./app { App }
 import ./game { Action }
 import ./replay { Mix, Step }
 
-// Watches the game, and notes the tick on which each kind of wobble last ended.
+test "a long hold gets a warning" {
+  var app = replay.keys(1, "0:_", until: 29)
+  expect app.advice().tone is :plain
+  replay.wait(edit app, 1)
+  expect app.advice().text.contains("lean on you")
+}
+
+test "a grab from too far away says why it failed" {
+  expect replay.keys(1, "0:_ 20:x↓↓ 23:_").advice().text.contains("can't reach")
+}
+
+test "a wobble is pointed out, along with whether it could still be a lesson" {
+  var app = replay.keys(1, "0:_ 20:x 21:←", until: 26)
+  expect app.advice().text == "A wobble! Can Robin save it? Space grabs the seat."
+  app.act(:nudge(:right))
+  replay.wait(edit app, 1)
+  expect app.game.wobble.is_under_way()
+  expect app.advice().text == "A wobble! You touched it, so it won't teach. Space grabs the seat."
+}
+
+test "a fall gets a warning and a cry" {
+  var app = replay.keys(1, "0:_ 20:x", until: 21)
+  while app.game.phase is :riding {
+    app.act(:nudge(:left))
+    app.tick()
+  }
+
+  expect app.advice().text.starts_with("A fall") and app.speaking() == "You said you'd hold on!"
+}
+
+test "a parent who is out of breath isn't told to run faster" {
+  var app = replay.keys(8, "0:_↑↑")
+  while not app.game.parent.is_winded { app.tick() }
+  app.act(:let_go)
+  replay.wait(edit app, 5)
+  app.act(:grab)
+  expect app.advice().text == "You can't reach! You're out of breath, and can only walk."
+}
+
+test "a parent who only pushed Robin further over isn't told that they saved the wobble" {
+  var app = replay.keys(1, "0:_ 20:x 21:←", until: 26)
+  while app.game.bike.lean < -450 { app.tick() }
+  expect app.game.wobble.is_under_way()
+
+  app.act(:nudge(:left))
+  while app.game.wobble.is_under_way() { app.tick() }
+  expect app.game.phase is :riding and app.game.recoveries == 0
+  expect app.advice().text == "You touched the seat, so Robin didn't learn from that one."
+}
+
+// Watches a game of random keys, to check each sentence of advice against what's really happening.
+// It notes the tick on which each kind of wobble last ended.
 type Onlooker {
   app: App,
   now: Int = 0,

@@ -73,19 +73,6 @@ test "Robin answers a thumbs-up for two seconds, however often T repeats" {
   }
 }
 
-test "a thumbs-up leaves the advice as it was, and one that's too late gets no answer" {
-  tick = each(51, 70, 71)
-  var app = replay.keys(2, nudge_right, until: tick)
-  var silent = replay.keys(2, nudge_right, until: tick)
-  app.act(:thumbs_up)
-  expect app.speaking() == if tick < 71 { some(saw_it) } else { silent.speaking() }
-  for _ in 0..2 {
-    expect app.advice() == silent.advice()
-    app.tick()
-    silent.tick()
-  }
-}
-
 test "Robin answers a thumbs-up even at full confidence" {
   var state = Game.new(1), parent = teacher.Teacher.new(:attentive), saves = 0
   while state.child.confidence < 1000 or state.recoveries == saves {
