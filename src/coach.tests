@@ -1,11 +1,11 @@
-// The attentive parent, who now also sets up wobbles with the nudge's strength and with calls.
+// The attentive parent, who also sets up wobbles with the nudge's strength and with calls.
 import ./bike { Side }
 import ./game { Action, Game, NudgeStrength }
 import ./park { Stretch }
 import ./skills { Depth, Situation, Tempo, mastered }
 import ./teacher { Teacher }
 
-type Method = thoughtful | shoving
+pub type Method = thoughtful | shoving
 
 fn skill(seen: Game, side: Side, depth: Depth, tempo: Tempo) -> Int {
   seen.child.skills.at(Situation { side, depth, tempo })
@@ -46,7 +46,7 @@ fn should_call_slower(seen: Game) -> Bool {
     and Side.all.any(side => skill(seen, side, :hard, :slow) < mastered)
 }
 
-fn play(method: Method, seed: Int) -> Game {
+pub fn play(method: Method, seed: Int) -> Game {
   var state = Game.new(seed), parent = Teacher.new(:attentive), next_nudge_at = 0
   while state.phase is not :over {
     var keys = List<Action>()
@@ -64,21 +64,4 @@ fn play(method: Method, seed: Int) -> Game {
   }
 
   state
-}
-
-fn successes(method: Method, afternoons: Int) -> Int {
-  var count = 0
-  for seed in 0..afternoons {
-    if play(method, seed).has_made_it() { count += 1 }
-  }
-
-  count
-}
-
-test "a parent who uses the strength and the calls well nearly always succeeds" {
-  expect successes(:thoughtful, afternoons: 1000) >= 880
-}
-
-test "one who shoves at 9 at every chance fails" {
-  expect successes(:shoving, afternoons: 100) <= 5
 }

@@ -164,7 +164,7 @@ fn lean_after_tick(rider: Child, lean: Int, speed: Speed) -> Int {
 }
 
 // Falls take all of the confidence, so that two of these children differ only in skill.
-fn taught(lessons: [Situation]) -> Child {
+pub fn taught(lessons: [Situation]) -> Child {
   var rider = Child.new()
   for lesson in lessons { rider.recover_alone(lesson) }
   while rider.confidence > 0 { rider.fall() }
@@ -595,22 +595,9 @@ test "a save in the last ride earns no thumbs-up, since that would help" {
   expect saves > 10
 }
 
-const steady_hard = Situation { side: :right, depth: :hard, tempo: :steady }
-
-// A child who has mastered these situations, with confidence of up to half.
-fn master_of(situations: [Situation], confidence: Int = 500) -> Child {
-  var rider = taught(situations + situations + situations)
-  while rider.confidence < confidence {
-    rider.ride(true)
-    rider.ride(false)  // Brief holds add a point of confidence each, and no reliance.
-  }
-
-  rider
-}
-
 // After plenty of saves, the last ride has a wobble of these leans and speeds. Then comes the
 // fall's own tick, which is to the right and fast.
-fn verdict_after(rider: Child, wobble: [(Int, Speed)]) -> Text {
+pub fn fall_in_last_ride(rider: Child, wobble: [(Int, Speed)]) -> Game {
   var game = replay.keys(1, "0:l↵").game
   (game.child, game.recoveries) = (rider, 15)
   for (lean, speed) in wobble {
@@ -619,31 +606,5 @@ fn verdict_after(rider: Child, wobble: [(Int, Speed)]) -> Text {
 
   game.bike = Bike { lean: 3399, roll: 500, speed: 400 }
   expect game.tick() == :fell
-  remarks.standing_advice(game).text
-}
-
-test "a tie in the verdict goes to the speed counted first, and a mastered lean isn't counted" {
-  steady = [2400, 2500, 2600, 2700, 2800].map(lean => (lean, Speed(309)))
-  fast = [2900, 3000, 3100, 3200, 3399].map(lean => (lean, Speed(310)))
-  expect verdict_after(master_of([]), steady + fast)
-    == "Not today. Robin needed more big right leans at a steady speed."
-  expect verdict_after(master_of([steady_hard]), steady + fast)
-    == "Not today. Robin needed more big right leans at a fast speed."
-}
-
-test "nor is a slight lean, even to break a tie" {
-  expect verdict_after(master_of([]), [(1400, 199), (1401, 200), (3399, 199)])
-    == "Not today. Robin needed more big right leans at a steady speed."
-}
-
-test "with no tick counted, the verdict goes by the confidence before the fall" {
-  (confidence, reason) = each(
-    (0, "was short of confidence"),
-    (499, "was short of confidence"),
-    (500, "couldn't hold this one"),
-  )
-  rider = master_of([steady_hard, Situation { ..steady_hard, depth: :deep }], confidence)
-  expect rider.confidence == confidence
-  expect verdict_after(rider, [(900, 250), (1900, 250), (3399, 250)])
-    == "Not today. Robin knew the big leans, but {reason}."
+  game
 }
