@@ -35,62 +35,6 @@ test "a child who has made it rides out of sight, and the totals stay as they we
   expect app.game.solo.longest == won.solo.longest and app.game.recoveries == won.recoveries
 }
 
-// Runs to the tick on which a wobble has to end.
-fn App.finish_wobble(edit self, on_tick: Int) {
-  replay.wait(edit self, on_tick - 1 - @game.ticks)
-  expect @game.wobble.is_under_way()
-  @tick()
-  expect not @game.wobble.is_under_way()
-}
-
-fn App.expect_no_lesson(self) {
-  expect @game.child.skills == Game.new(0).child.skills
-  expect @game.child.confidence == 500 and @game.recoveries == 0
-  expect @advice().text == "You touched the seat, so Robin didn't learn from that one."
-}
-
-fn App.expect_slight_right_lesson(self) {
-  expect @game.child.skills.at(Situation { side: :right, depth: :slight, tempo: :steady }) == 34
-  expect @game.child.confidence == 515 and @game.recoveries == 1
-  expect @advice().text == "Robin saved a slight right lean at a steady speed!"
-}
-
-test "a nudge that prevents a fall is help, even within 4°" {
-  expect replay.keys(159, "0:_ 15:x", until: 33).game.falls == 0
-  expect replay.keys(159, "0:_ 15:x", until: 34).game.falls == 1
-
-  var app = replay.keys(159, "0:_ 15:x", until: 18)
-  expect app.game.bike.lean == 322
-  app.act(:nudge(:left))
-  replay.wait(edit app, 2)
-  expect not app.game.wobble.is_under_way()
-  replay.wait(edit app, 1)
-  expect app.game.wobble.is_under_way()
-  app.finish_wobble(on_tick: 23)
-  app.expect_no_lesson()
-  expect app.game.solo.current == 4  // The solo still starts on the tick after the nudge.
-}
-
-test "a nudge against a jolt is help, even on the jolt's own tick" {
-  var app = replay.keys(509, "0:_ 15:x 24:→")
-  app.finish_wobble(on_tick: 33)
-  app.expect_no_lesson()
-}
-
-test "a wobble that a nudge started from dead upright is a lesson" {
-  var app = replay.keys(2, "0:_ 15:x", until: 20)
-  expect app.game.bike.lean == 0
-  app.act(:nudge(:right))
-  app.finish_wobble(on_tick: 51)
-  app.expect_slight_right_lesson()
-}
-
-test "help with one jolt is forgotten at the next" {
-  var app = replay.keys(142, "0:_ 15:x 18:←")
-  app.finish_wobble(on_tick: 38)
-  app.expect_slight_right_lesson()
-}
-
 const hard_right = Situation { side: :right, depth: :hard, tempo: :steady }
 
 // Robin has mastered a slight right lean, and the parent presses these keys after tick 115.
@@ -121,8 +65,10 @@ test "the gentlest nudge starts no wobble once slight leans are mastered, even i
 test "a nudge at 6 then starts a hard lean, which is a lesson" {
   var app = after_mastering_slight_leans("6→")
   expect app.furthest_right(until: 150) == 1554
-  app.finish_wobble(on_tick: 153)
-  expect app.game.child.skills.at(hard_right) == 49
+  replay.wait(edit app, 2)
+  expect app.game.wobble.is_under_way()
+  app.tick()
+  expect not app.game.wobble.is_under_way() and app.game.child.skills.at(hard_right) == 49
 }
 
 test "a nudge at 9 ends in a fall, and the strength is still 9 once Robin is up" {

@@ -11,52 +11,33 @@ fn Game.run(edit self, ticks: Int) -> List<Event> {
 }
 
 // A ride that the parent has just let go of at a jog, with the bicycle put at this lean.
-fn at_lean(lean: Int) -> Game {
+pub fn at_lean(lean: Int) -> Game {
   var game = replay.keys(1, "0:_ 20:x", until: 21).game
   (game.bike.lean, game.bike.roll) = (lean, 0)
   game
 }
 
 // Runs to the next event, which has to come within ten seconds.
-fn Game.next_event(edit self) -> Event {
+pub fn next_event(edit game: Game) -> Event {
   for _ in 0..100 {
-    if @tick() is some(event) { return event }
+    if game.tick() is some(event) { return event }
   }
 
   panic("nothing happened")
-}
-
-test "a wobble that's left alone teaches the child" {
-  var game = at_lean(-900)
-  lesson = Situation { side: :left, depth: :slight, tempo: :steady }
-  expect game.next_event() == :recovered(lesson)
-  expect game.child.skills.at(lesson) == 34 and game.recoveries == 1
-}
-
-test "a nudge, a hold or a grab between two ticks spoils the lesson and ends the solo" {
-  var game = at_lean(-900)
-  _ = game.run(3)
-  expect game.solo.current == 3
-
-  touches: List<List<Action>> = [[:nudge(:right)], [:grab], [:grab, :let_go]]
-  for action in touches[each(0..3)] { _ = game.act(action) }
-  _ = game.tick()
-  expect game.solo.current == 0 and game.solo.longest == 3
-  expect game.next_event() == :steadied and game.child.skills == Child.new().skills
 }
 
 test "a nudge can start a wobble for the child to learn from" {
   var game = at_lean(0)
   game.rng = random.new(2)
   _ = game.act(:nudge(:right))
-  expect game.next_event() is :recovered(Situation { side: :right, .. })
+  expect next_event(edit game) is :recovered(Situation { side: :right, .. })
 }
 
 test "a grab at the last moment prevents a fall" {
   var game = at_lean(3399)
   game.bike.roll = 500
   _ = game.act(:grab)
-  expect game.next_event() == :steadied and game.falls == 0
+  expect next_event(edit game) == :steadied and game.falls == 0
 }
 
 test "a parent who has dropped back can't touch the seat, and the solo goes on" {
@@ -70,7 +51,7 @@ test "a parent who has dropped back can't touch the seat, and the solo goes on" 
 
 test "a fall costs confidence and time, and then the child is ready again" {
   var game = at_lean(3000)
-  expect game.next_event() == :fell
+  expect next_event(edit game) == :fell
   expect game.child.confidence == 300 and game.falls == 1 and game.solo.current == 0
 
   _ = game.run(ticks_to_get_up)
@@ -297,7 +278,7 @@ test "choosing a strength is free from any distance, and lasts through a stop" {
 
 test "a strength can be chosen while the child is down, but not at dusk" {
   var game = at_lean(3000)
-  expect game.next_event() == :fell
+  expect next_event(edit game) == :fell
   _ = game.act(:set_strength(4))
   expect game.nudge_strength == 4
 
@@ -505,7 +486,7 @@ test "the next wobble ends the chance, and its own save makes up for nothing" {
 
 test "the chance doesn't come back after a wobble that the parent caught" {
   var game = replay.keys(82, "{nudge_right} 89:_").game
-  expect game.next_event() == :steadied and game.ticks < 105
+  expect next_event(edit game) == :steadied and game.ticks < 105
   expect game.try_thumbs_up() == (530, 530)
 }
 
@@ -518,7 +499,7 @@ test "a thumbs-up for a hard lean adds 30" {
 fn just_saved(lean: Int, confidence: Int) -> Game {
   var game = at_lean(410)
   _ = game.wobble.watch(Sample { lean, speed: 250, is_touched: false })
-  expect game.next_event() is :recovered(_)
+  expect next_event(edit game) is :recovered(_)
 
   // Steps of 15 up and 200 down can reach any multiple of 5.
   while game.child.confidence != confidence {

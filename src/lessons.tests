@@ -1,8 +1,86 @@
 // Checks which wobbles teach, against what the parent's hand really did to them.
 import random
+import ./app { App }
 import ./bike { Side }
-import ./game { Action, Game, NudgeStrength }
+import ./child { Child }
+import ./game { Action, Game, NudgeStrength, at_lean, next_event }
 import ./replay
+import ./skills { Situation }
+
+test "a wobble that's left alone teaches the child" {
+  var game = at_lean(-900)
+  lesson = Situation { side: :left, depth: :slight, tempo: :steady }
+  expect next_event(edit game) == :recovered(lesson)
+  expect game.child.skills.at(lesson) == 34 and game.recoveries == 1
+}
+
+test "a nudge, a hold or a grab between two ticks spoils the lesson and ends the solo" {
+  var game = at_lean(-900)
+  for _ in 0..3 { _ = game.tick() }
+  expect game.solo.current == 3
+
+  keys: List<List<Action>> = [[:nudge(:right)], [:grab], [:grab, :let_go]]
+  for action in keys[each(0..3)] { _ = game.act(action) }
+  _ = game.tick()
+  expect game.solo.current == 0 and game.solo.longest == 3
+  expect next_event(edit game) == :steadied and game.child.skills == Child.new().skills
+}
+
+// Runs to the tick on which a wobble has to end.
+fn App.finish_wobble(edit self, on_tick: Int) {
+  replay.wait(edit self, on_tick - 1 - @game.ticks)
+  expect @game.wobble.is_under_way()
+  @tick()
+  expect not @game.wobble.is_under_way()
+}
+
+fn App.expect_no_lesson(self) {
+  expect @game.child.skills == Game.new(0).child.skills
+  expect @game.child.confidence == 500 and @game.recoveries == 0
+  expect @advice().text == "You touched the seat, so Robin didn't learn from that one."
+}
+
+fn App.expect_slight_right_lesson(self) {
+  expect @game.child.skills.at(Situation { side: :right, depth: :slight, tempo: :steady }) == 34
+  expect @game.child.confidence == 515 and @game.recoveries == 1
+  expect @advice().text == "Robin saved a slight right lean at a steady speed!"
+}
+
+test "a nudge that prevents a fall is help, even within 4°" {
+  expect replay.keys(159, "0:_ 15:x", until: 33).game.falls == 0
+  expect replay.keys(159, "0:_ 15:x", until: 34).game.falls == 1
+
+  var app = replay.keys(159, "0:_ 15:x", until: 18)
+  expect app.game.bike.lean == 322
+  app.act(:nudge(:left))
+  replay.wait(edit app, 2)
+  expect not app.game.wobble.is_under_way()
+  replay.wait(edit app, 1)
+  expect app.game.wobble.is_under_way()
+  app.finish_wobble(on_tick: 23)
+  app.expect_no_lesson()
+  expect app.game.solo.current == 4  // The solo still starts on the tick after the nudge.
+}
+
+test "a nudge against a jolt is help, even on the jolt's own tick" {
+  var app = replay.keys(509, "0:_ 15:x 24:→")
+  app.finish_wobble(on_tick: 33)
+  app.expect_no_lesson()
+}
+
+test "a wobble that a nudge started from dead upright is a lesson" {
+  var app = replay.keys(2, "0:_ 15:x", until: 20)
+  expect app.game.bike.lean == 0
+  app.act(:nudge(:right))
+  app.finish_wobble(on_tick: 51)
+  app.expect_slight_right_lesson()
+}
+
+test "help with one jolt is forgotten at the next" {
+  var app = replay.keys(142, "0:_ 15:x 18:←")
+  app.finish_wobble(on_tick: 38)
+  app.expect_slight_right_lesson()
+}
 
 data Outcome { deepest_lean: Int, is_lesson: Bool }
 
@@ -46,12 +124,12 @@ fn check_softened_wobbles(strength: NudgeStrength) -> Int {
   softened
 }
 
-test "a wobble that would have gone further without a nudge never teaches" {
+test "a wobble that would have gone further without a gentle nudge never teaches" {
   expect check_softened_wobbles(strength: 1) > 100
 }
 
 // There are fewer of these, since a harder nudge that early usually prevents the wobble altogether.
-test "nor does one that a harder nudge softened" {
+test "a wobble that would have gone further without a harder nudge never teaches" {
   var softened = 0
   for strength in 2..=9 { softened += check_softened_wobbles(strength) }
   expect softened > 20
@@ -156,7 +234,7 @@ test "under random touches, Robin learns from just the wobbles that had no help"
   expect lessons > 1000
 }
 
-test "the same goes for harder nudges" {
+test "under random touches with harder nudges, Robin learns from just the wobbles that had no help" {
   var lessons = 0
   for seed in 0..160 { lessons += check_afternoon(seed, strength: 2 + seed % 8) }
   expect lessons > 1000
