@@ -1,10 +1,11 @@
-// The game together with what only the screen cares about, such as a pause and the latest remarks.
+// The game together with what only the screen cares about, such as a pause and the latest speech.
 must only panic explicitly
 
+import ./advice { Advice }
 import ./bike { ticks_per_second }
 import ./calls { heeded_ticks }
 import ./game { Action, Event, Game, Refusal }
-import ./remarks { Advice }
+import ./speech
 
 const advice_ticks = 2 * ticks_per_second
 const speech_ticks = 2 * ticks_per_second
@@ -79,12 +80,12 @@ pub fn App.tick(edit self) {
   // A refusal that's out of date is forgotten, or a later call that succeeds could bring it back.
   // So is other news once there's been a jolt, or it could outlive the wobble that follows.
   if @news is some(event) and (event is :refused(_) or @is_jolted_since_news) {
-    if remarks.advice_after(event, @game) is none { @news = none }
+    if advice.after(event, @game) is none { @news = none }
   }
 
   // The child's last words stay on the screen.
   is_parting = @ticks_since_end >= speech_ticks
-  if (is_parting or @speech_age >= ticks_between_chatter) and remarks.chatter(@game) is some(line) {
+  if (is_parting or @speech_age >= ticks_between_chatter) and speech.chatter(@game) is some(line) {
     @say(line)
   }
 }
@@ -97,7 +98,7 @@ fn App.remark_on(edit self, event: Event) {
     else => (@news, @news_age, @is_jolted_since_news) = (event, 0, false)
   }
 
-  if remarks.cry_at(event, @game) is some(line) { @say(line) }
+  if speech.cry_at(event, @game) is some(line) { @say(line) }
 }
 
 fn App.say(edit self, line: Str) { (@speech, @speech_age) = (line, 0) }
@@ -113,21 +114,21 @@ pub fn App.advice(self) -> Advice {
 
   // Nor does a refused call take the warning's place.
   claim if @game.wobble.is_under_way() {
-    every reason: Refusal { result.text != remarks.explain(reason) }
+    every reason: Refusal { result.text != advice.explain(reason) }
   }
 
   if @news is some(event) and @news_age < advice_ticks and @game.phase is not :over {
-    if remarks.advice_after(event, @game) is some(advice) { return advice }
+    if advice.after(event, @game) is some(remark) { return remark }
   }
 
-  remarks.standing_advice(@game)
+  advice.standing(@game)
 }
 
 // What the child is saying now.
 pub fn App.speaking(self) -> Text? {
   // The answer isn't kept with the other speech, so that it ends with its call, as it must at dusk.
   if @game.calls.heeded is some(heeded) and heeded_ticks - heeded.ticks_left <= speech_ticks {
-    return remarks.answer_to(heeded.call)
+    return speech.answer_to(heeded.call)
   }
 
   if @speech_age < speech_ticks { @speech } else { none }

@@ -12,6 +12,11 @@ const starting_confidence = 500
 pub const cost_of_fall = 200
 const confidence_to_go_faster = 300
 
+// Under this much confidence, or over this much reliance, it shows in what the child says and in
+// the verdict.
+pub const timid = 300
+pub const clingy = 300
+
 // The child starts to rely on a hand once it has been there for this many ticks.
 pub const grace_ticks = 3 * ticks_per_second
 const max_held_ticks = 2 * grace_ticks

@@ -1,4 +1,4 @@
-import ./remarks
+import ./advice
 import ./replay { nudge_right }
 
 fn Game.run(edit self, ticks: Int) -> List<Event> {
@@ -395,7 +395,7 @@ fn Game.refusal_of(edit self, call: Call) -> Text {
   before = copy self
   event = @act(:call(call)) else panic("it wasn't refused")
   expect @parent == before.parent and @calls == before.calls
-  remarks.advice_after(event, self)?.text else panic("it got no advice")
+  advice.after(event, self)?.text else panic("it got no advice")
 }
 
 fn Game.accepts(edit self, call: Call) -> Bool {

@@ -1,12 +1,12 @@
 // What the screen shows, and what each key does.
 import extra/term_ui as ui
 import extra/tui { Color, Key, Run, Style }
+import ./advice { Tone }
 import ./app { App }
 import ./bike { Bike, ticks_per_second }
 import ./cards
 import ./game { Action, Game, NudgeStrength, Phase }
 import ./gauges
-import ./remarks { Tone }
 import ./scene
 
 const tick = 1s / ticks_per_second
@@ -69,8 +69,8 @@ fn draw(state: App) {
     gauges.panel(state.game)
   })
 
-  advice = state.advice()
-  ui.label(" {advice.text}", style: Style { color: color_of(advice.tone), bold: true })
+  line = state.advice()
+  ui.label(" {line.text}", style: Style { color: color_of(line.tone), bold: true })
   key_line(state)
   if state.is_paused { cards.instructions() } else if state.game.phase is :dusk { cards.dusk() }
 }
