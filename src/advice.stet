@@ -37,13 +37,8 @@ pub table explain(reason: Refusal) -> Str {
 }
 
 // The reason for a refused call has to be true still, and mustn't hide a wobble's warning.
-pub fn is_worth_saying(reason: Refusal, state: Game) -> Bool {
-  if state.phase is not :riding or state.wobble.is_under_way() { return false }
-  match reason {
-    :out_of_earshot => not state.parent.can_be_heard()
-    :no_breath => not state.parent.has_breath_to_call()
-    :too_scared => not state.child.dares_go_faster()
-  }
+fn is_worth_saying(reason: Refusal, state: Game) -> Bool {
+  state.phase is :riding and not state.wobble.is_under_way() and reason.applies_in(state)
 }
 
 const out_of_breath = "You're out of breath, and can only walk."

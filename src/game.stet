@@ -1,6 +1,8 @@
 // One afternoon in the park. Only `act` and `tick` change it, and neither knows about the screen.
 must only panic explicitly
 
+part game/call_out
+
 import random { Rng }
 import ./bike { Bike, Roll, Side, Speed, is_upright, max_roll, ticks_per_second }
 import ./calls { Call, Calls, Countdown, follows }
@@ -55,9 +57,6 @@ pub type Action =
   | slow_down
   | end_practice
   | start_last_ride
-
-// Why a call can be refused. If several reasons apply, the first is the one that's given.
-pub type Refusal = out_of_earshot | no_breath | too_scared
 
 // Something that happened, for the screen to remark on.
 pub type Event =
@@ -308,19 +307,6 @@ fn Game.act_while_riding(edit self, action: Action) -> Event? {
     :set_strength(_) | :end_practice | :start_last_ride => {}
   }
 
-  none
-}
-
-fn Game.call_out(edit self, call: Call) -> Event? {
-  proved require @phase is :riding
-
-  if @calls.would_ignore(call) { return none }
-  if not @parent.can_be_heard() { return :refused(:out_of_earshot) }
-  if not @parent.has_breath_to_call() { return :refused(:no_breath) }
-  if call is :faster and not @child.dares_go_faster() { return :refused(:too_scared) }
-
-  @parent.call_out()
-  @calls.hear(call)
   none
 }
 
