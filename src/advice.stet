@@ -1,5 +1,6 @@
 // The line of advice under the picture.
-import ./game { Event, Game, Refusal }
+import ./game { Game, Refusal }
+import ./news { News, Topic }
 import ./parent { Parent, full_breath }
 import ./skills { Situation }
 import ./verdict
@@ -7,38 +8,27 @@ import ./verdict
 pub type Tone = plain | good | warning
 pub data Advice { text: Text, tone: Tone = :plain }
 
-fn describe(situation: Situation) -> Text {
-  "a {situation.depth} {situation.side} lean at a {situation.tempo} speed"
+pub fn choose(latest: News, state: Game) -> Advice {
+  if latest.showing(state) is some(topic) { about(topic, state.parent) } else { standing(state) }
 }
 
-// Advice about something that has just happened, unless the game has moved on since.
-pub fn after(event: Event, state: Game) -> Advice? {
-  match event {
-    :recovered(_) | :steadied if state.wobble.is_under_way() => none
-    :out_of_reach if state.phase is not :riding or state.parent.can_reach() => none
-    :recovered(lesson) => Advice { text: "Robin saved {describe(lesson)}!", tone: :good }
-    :steadied => Advice { text: "You touched the seat, so Robin didn't learn from that one." }
-    :out_of_reach => Advice {
-      text: "You can't reach! {how_to_catch_up(state.parent)}",
-      tone: :warning,
-    }
-    :refused(reason) if is_worth_saying(reason, state) => Advice {
-      text: explain(reason),
-      tone: :warning,
-    }
-    :jolted | :fell | :refused(_) | :praised => none
+fn about(topic: Topic, you: Parent) -> Advice {
+  match topic {
+    :save(lesson) => Advice { text: "Robin saved {describe(lesson)}!", tone: :good }
+    :touched_wobble => Advice { text: "You touched the seat, so Robin didn't learn from that one." }
+    :failed_grab => Advice { text: "You can't reach! {how_to_catch_up(you)}", tone: :warning }
+    :refusal(reason) => Advice { text: explain(reason), tone: :warning }
   }
+}
+
+fn describe(situation: Situation) -> Text {
+  "a {situation.depth} {situation.side} lean at a {situation.tempo} speed"
 }
 
 pub table explain(reason: Refusal) -> Str {
   :out_of_earshot => "Robin can't hear you from here."
   :no_breath      => "You haven't the breath to call."
   :too_scared     => "Robin is too scared to go faster."
-}
-
-// The reason for a refused call has to be true still, and mustn't hide a wobble's warning.
-fn is_worth_saying(reason: Refusal, state: Game) -> Bool {
-  state.phase is :riding and not state.wobble.is_under_way() and reason.applies_in(state)
 }
 
 const out_of_breath = "You're out of breath, and can only walk."
@@ -49,7 +39,7 @@ fn how_to_catch_up(you: Parent) -> Str {
 }
 
 // Advice for when nothing has just happened.
-pub fn standing(state: Game) -> Advice {
+fn standing(state: Game) -> Advice {
   match state.phase {
     :standing if state.parent.breath < full_breath => Advice {
       text: "You're getting your breath back. Press Space to push off.",

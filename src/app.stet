@@ -5,9 +5,9 @@ import ./advice { Advice }
 import ./bike { ticks_per_second }
 import ./calls { heeded_ticks }
 import ./game { Action, Event, Game, Refusal }
+import ./news { News }
 import ./speech
 
-const advice_ticks = 2 * ticks_per_second
 const speech_ticks = 2 * ticks_per_second
 const ticks_between_chatter = 6 * ticks_per_second
 
@@ -18,9 +18,7 @@ pub type App {
   // How long ago the last ride ended.
   pub readonly ticks_since_end: Size = 0,
   seed: Int,
-  news: Event? = none,
-  news_age: Size = 0,
-  is_jolted_since_news: Bool = false,
+  news: News = News.new(),
   speech: Text? = none,
   speech_age: Size = ticks_between_chatter,
 }
@@ -47,7 +45,9 @@ pub fn App.act(edit self, action: Action) {
   claim before Game.act(_, passed_on) { passed_on == action }
 
   if @is_paused { return }
-  if @game.act(action) is some(event) { @remark_on(event) }
+  event = @game.act(action) else return
+  @news.hear(event)
+  @cry_at(event)
 }
 
 pub fn App.tick(edit self) {
@@ -56,32 +56,28 @@ pub fn App.tick(edit self) {
   claim Game.act never called
 
   // **Advice stays** for its two seconds, unless something that the player can see has changed.
-  spec is_fresh = old @news_age + 1 < 20 and not old @is_paused
+  spec story = (old @news).latest
+  spec is_fresh = story?.age is some(age) and age + 1 < 20 and not old @is_paused
   spec was_wobbling = (old @game).wobble.is_under_way()
-  claim if is_fresh and old @news is :recovered(_) | :steadied and @game.phase is not :over {
+  claim if is_fresh
+      and story?.topic is some(:save(_) | :touched_wobble)
+      and @game.phase is not :over {
     was_wobbling or @game.wobble.is_under_way() or @advice() == (old self).advice()
   }
 
-  claim if is_fresh and old @news is :out_of_reach and @game.phase is :riding {
+  claim if is_fresh and story?.topic is some(:failed_grab) and @game.phase is :riding {
     @game.parent.can_reach()
       or (was_wobbling and not @game.wobble.is_under_way())
       or @advice().text.starts_with("You can't reach!")
   }
 
   if @is_paused { return }
-  @news_age += 1
-  @speech_age += 1
-  if @game.phase is :over {
-    @ticks_since_end += 1
-  } else if @game.tick() is some(event) {
-    @remark_on(event)
-  }
+  var event: Event? = none
+  if @game.phase is :over { @ticks_since_end += 1 } else { event = @game.tick() }
 
-  // A refusal that's out of date is forgotten, or a later call that succeeds could bring it back.
-  // So is other news once there's been a jolt, or it could outlive the wobble that follows.
-  if @news is some(event) and (event is :refused(_) or @is_jolted_since_news) {
-    if advice.after(event, @game) is none { @news = none }
-  }
+  @news.tick(event, @game)
+  @speech_age += 1
+  if event is some(happened) { @cry_at(happened) }
 
   // The child's last words stay on the screen.
   is_parting = @ticks_since_end >= speech_ticks
@@ -90,14 +86,7 @@ pub fn App.tick(edit self) {
   }
 }
 
-fn App.remark_on(edit self, event: Event) {
-  // Neither a thumbs-up nor a jolt has advice of its own.
-  match event {
-    :praised => {}
-    :jolted => @is_jolted_since_news = true
-    else => (@news, @news_age, @is_jolted_since_news) = (event, 0, false)
-  }
-
+fn App.cry_at(edit self, event: Event) {
   if speech.cry_at(event, @game) is some(line) { @say(line) }
 }
 
@@ -117,11 +106,7 @@ pub fn App.advice(self) -> Advice {
     every reason: Refusal { result.text != advice.explain(reason) }
   }
 
-  if @news is some(event) and @news_age < advice_ticks and @game.phase is not :over {
-    if advice.after(event, @game) is some(remark) { return remark }
-  }
-
-  advice.standing(@game)
+  advice.choose(@news, @game)
 }
 
 // What the child is saying now.

@@ -1,4 +1,5 @@
 import ../advice
+import ../news { News }
 import ../replay
 
 test "a call of Slower waits a second, and then gives ten seconds of lessons at a slow speed" {
@@ -107,9 +108,10 @@ fn behind(gap: Int, breath: Int, is_winded: Bool = false) -> Game {
 // Makes a call that has to be refused at no cost, and returns the advice.
 fn Game.refusal_of(edit self, call: Call) -> Text {
   before = copy self
-  event = @act(:call(call)) else panic("it wasn't refused")
+  var latest = News.new()
+  latest.hear(@act(:call(call)) else panic("it wasn't refused"))
   expect @parent == before.parent and @calls == before.calls
-  advice.after(event, self)?.text else panic("it got no advice")
+  advice.choose(latest, self).text
 }
 
 fn Game.accepts(edit self, call: Call) -> Bool {
