@@ -1,7 +1,7 @@
 // One afternoon in the park. Only `act` and `tick` change it, and neither knows about the screen.
 must only panic explicitly
 
-part game/call_out
+part game/call_out, game/nudge
 
 import random { Rng }
 import ./bike { Bike, Roll, Side, Speed, is_upright, max_roll, ticks_per_second }
@@ -22,16 +22,6 @@ const pedaling_step = 6
 
 // The child starts the last ride with a kick of their own.
 const kick_off_speed = 200
-
-pub type NudgeStrength = Int where 1 <= it <= 9
-pub data Nudge { side: Side, strength: NudgeStrength }
-
-const gentlest_nudge = 160
-
-// Each step of strength adds an eighth of the gentlest nudge.
-fn Nudge.roll(self) -> Roll {
-  @side.sign * (gentlest_nudge + (@strength - 1) * gentlest_nudge / 8)
-}
 
 // A save that can still get its thumbs-up. `age` counts the ticks that have passed since.
 data Save { depth: Depth, age: Size = 0 }
@@ -683,13 +673,10 @@ fn Game.ride(edit self) -> Event? {
     @bike.advance_held()
     @is_softened = false
   } else {
-    last_roll = @bike.roll
-    jolt = coast(edit @bike, @child, @calls, @nudge, edit @rng)
-    if jolt is not none { (event, @is_softened) = (:jolted, false) }
-
-    tipping = (jolt else last_roll).sign()
-    if @nudge is some(nudge) and nudge.side.sign == -tipping { @is_softened = true }
-    if @bike.roll.sign() != tipping { @is_softened = false }
+    var bicycle = @bike
+    jolt = coast(edit bicycle, @child, @calls, @nudge, edit @rng)
+    if jolt is not none { event = :jolted }
+    (@bike, @is_softened) = (bicycle, @is_softened_after(jolt, bicycle.roll))
   }
 
   (@nudge, @is_touched) = (none, @parent.is_holding)

@@ -25,13 +25,6 @@ pub fn next_event(edit game: Game) -> Event {
   panic("nothing happened")
 }
 
-test "a nudge can start a wobble for the child to learn from" {
-  var game = at_lean(0)
-  game.rng = random.new(2)
-  _ = game.act(:nudge(:right))
-  expect next_event(edit game) is :recovered(Situation { side: :right, .. })
-}
-
 test "a grab at the last moment prevents a fall" {
   var game = at_lean(3399)
   game.bike.roll = 500
@@ -124,15 +117,6 @@ test "a child who has mastered everything rides the whole lap" {
 
   _ = game.run(1000)
   expect game.has_made_it() and game.solo.longest > 400
-}
-
-test "a nudge counts even on the tick of a jolt" {
-  var left_alone = at_lean(0), nudged = at_lean(0)
-  seed = each(0..60)
-  (left_alone.rng, nudged.rng) = (random.new(seed), random.new(seed))
-  _ = nudged.act(:nudge(:right))
-  expect nudged.tick() == left_alone.tick()
-  expect nudged.bike.lean > left_alone.bike.lean
 }
 
 // Returns the lean a tick later, for a bicycle that's tipping too fast for anyone to stop at once.
@@ -230,17 +214,6 @@ test "after a fall, a parent who was left behind jogs over before the child gets
   expect game.phase is :standing
 }
 
-test "a nudge pushes the same however often it repeats, and doesn't move a seat that's held" {
-  var once = at_lean(900), repeated = at_lean(900), held = at_lean(900)
-  _ = once.act(:nudge(:left))
-  for _ in 0..5 { _ = repeated.act(:nudge(:left)) }
-  _ = held.act(:grab)
-  var held_and_nudged = copy held
-  _ = held_and_nudged.act(:nudge(:left))
-  _ = (once.run(2), repeated.run(2), held.run(2), held_and_nudged.run(2))
-  expect repeated.bike == once.bike and held_and_nudged.bike == held.bike
-}
-
 test "a parent who was winded at a fall jogs the rest of the way once 30% is back" {
   var game = replay.keys(8, "0:_↑↑").game
   while not game.parent.is_winded { _ = game.tick() }
@@ -252,38 +225,6 @@ test "a parent who was winded at a fall jogs the rest of the way once 30% is bac
   gap = game.parent.gap
   _ = game.tick()
   expect gap > 5000 and game.parent.gap == gap - 260
-}
-
-test "each step of strength adds an eighth, so that 9 is twice as hard as 1" {
-  (strength, roll) = each((1, 160), (2, 180), (5, 240), (9, 320))
-  expect Nudge { side: :right, strength }.roll() == roll
-  expect Nudge { side: :left, strength }.roll() == -roll
-}
-
-test "choosing a strength is free from any distance, and lasts through a stop" {
-  var game = at_lean(0)
-  game.parent.set_pace(:stand)
-  _ = game.run(3)
-  before = copy game
-  expect game.act(:set_strength(7)) is none
-  expect game.parent == before.parent and not game.is_touched
-  expect game.act(:nudge(:left)) == :out_of_reach
-
-  game.parent.stand_behind()
-  _ = game.act(:grab)
-  _ = game.run(20)
-  expect game.phase is :standing and game.nudge_strength == 7
-}
-
-test "a strength can be chosen while the child is down, but not at dusk" {
-  var game = at_lean(3000)
-  expect next_event(edit game) == :fell
-  _ = game.act(:set_strength(4))
-  expect game.nudge_strength == 4
-
-  _ = game.run(afternoon_ticks)
-  _ = game.act(:set_strength(5))
-  expect game.phase is :dusk and game.nudge_strength == 1
 }
 
 // Presses T, and returns the confidence before and after.
