@@ -1,10 +1,10 @@
 // One afternoon in the park. Only `act` and `tick` change it, and neither knows about the screen.
 must only panic explicitly
 
-part game/call_out, game/nudge
+part game/call_out, game/nudge, game/ride, game/thumbs_up
 
 import random { Rng }
-import ./bike { Bike, Roll, Side, Speed, is_upright, max_roll, ticks_per_second }
+import ./bike { Bike, Lean, Roll, Side, Speed, is_upright, max_roll, ticks_per_second }
 import ./calls { Call, Calls, Countdown, follows }
 import ./child { Child, full, grace_ticks }
 import ./parent { Pace, Parent, arms_reach, closest_gap }
@@ -14,19 +14,9 @@ import ./solo { Solo }
 import ./wobble { Sample, Wobble }
 
 pub const afternoon_ticks = 240 * ticks_per_second
-const ticks_to_get_up = 3 * ticks_per_second
-
-// How much the speed can change in a tick.
-const pushing_step = 20
-const pedaling_step = 6
 
 // The child starts the last ride with a kick of their own.
 const kick_off_speed = 200
-
-// A save that can still get its thumbs-up. `age` counts the ticks that have passed since.
-data Save { depth: Depth, age: Size = 0 }
-
-const ticks_to_praise = 2 * ticks_per_second
 
 pub type Phase =
   | standing
@@ -130,8 +120,6 @@ pub fn Game.has_made_it(self) -> Bool {
 
   @phase is :over and not @bike.has_fallen()
 }
-
-pub fn Game.can_give_thumbs_up(self) -> Bool { @fresh_save is not none }
 
 pub fn Game.act(edit self, action: Action) -> Event? {
   // A key never teaches by itself, turns the clock back or hides a touch from the next tick.
@@ -298,12 +286,6 @@ fn Game.act_while_riding(edit self, action: Action) -> Event? {
   }
 
   none
-}
-
-fn Game.give_thumbs_up(edit self) -> Event? {
-  save = try @fresh_save.take()
-  @child.take_pride(save.depth)
-  :praised
 }
 
 pub fn Game.tick(edit self) -> Event? {
@@ -643,89 +625,4 @@ fn Game.end_practice(edit self) {
   @nudge_strength = 1
   @stand_up(:dusk)
   @solo.record(false)
-}
-
-// Moves the bicycle on by a tick, and works out what the child makes of it.
-fn Game.ride(edit self) -> Event? {
-  proved require @phase is :riding | :last_ride
-
-  // `tick` can't say these of the afternoon's last tick, after which dusk stands the bicycle up.
-  claim (result is :recovered(_))
-    == (is_upright(@bike.lean) and not old @is_touched and is_unaided(old @wobble))
-  claim (result is :fell) == @bike.has_fallen()
-
-  // Standing the bicycle up can't pass for a recovery, since only a hand brings it to a stop.
-  claim if @phase is :standing { old @parent.is_holding }
-
-  // A wobble that ends with no lesson was touched. A stop needs no remark.
-  claim if is_upright(@bike.lean) and not is_upright(old @bike.lean) {
-    result is :recovered(_) | :steadied or @phase is :standing
-  } else {
-    result is not :steadied
-  }
-
-  was_touched = @is_touched
-  was_wobbling = @wobble.is_under_way()
-  var event: Event? = none
-  @calls.begin_tick(is_upright(@bike.lean))
-  if @parent.is_holding {
-    @bike.approach_speed(@parent.pace.speed, pushing_step)
-    @bike.advance_held()
-    @is_softened = false
-  } else {
-    var bicycle = @bike
-    jolt = coast(edit bicycle, @child, @calls, @nudge, edit @rng)
-    if jolt is not none { event = :jolted }
-    (@bike, @is_softened) = (bicycle, @is_softened_after(jolt, bicycle.roll))
-  }
-
-  (@nudge, @is_touched) = (none, @parent.is_holding)
-  @parent.follow(@bike.speed)
-  @child.ride(was_touched)
-  @solo.record(not was_touched and not @bike.has_fallen())
-
-  if edit @fresh_save is some(save) { save.age += 1 }
-  if @fresh_save?.age == ticks_to_praise or not is_upright(@bike.lean) { @fresh_save = none }
-
-  sample = Sample { lean: @bike.lean, speed: @bike.speed, is_touched: was_touched or @is_softened }
-  if @wobble.watch(sample) is some(lesson) {
-    @child.recover_alone(lesson)
-    @recoveries += 1
-    event = :recovered(lesson)
-
-    // Confidence helps the child steer, so a thumbs-up in the last ride wouldn't be hands off.
-    if @phase is :riding { @fresh_save = Save { depth: lesson.depth } }
-  } else if @bike.has_fallen() {
-    @child.fall()
-    @falls += 1
-    event = :fell
-  } else if was_wobbling and is_upright(@bike.lean) {
-    event = :steadied
-  }
-
-  if @phase is :last_ride {
-    if @bike.has_fallen() or @bike.distance >= lap_length { @phase = :over }
-  } else if @bike.has_fallen() {
-    @phase = :fallen(ticks_to_get_up)
-    @calls = Calls.new()
-    @parent.set_pace(:jog)
-  } else if @bike.speed == 0 {
-    @stand_up(:standing)
-  }
-
-  event
-}
-
-// Moves a bicycle that nobody is holding, and returns the jolt that it got, if any.
-fn coast(edit bicycle: Bike, rider: Child, called: Calls, nudge: Nudge?, edit rng: Rng) -> Roll? {
-  stretch = Stretch.at(bicycle.distance)
-  jolt = if is_upright(bicycle.lean) { stretch.jolt(edit rng) } else { none }
-
-  // A jolt replaces the roll, so that two in a row can't add up to one that nobody could catch.
-  if jolt is some(roll) { bicycle.roll = roll }
-  if nudge is some(push) { bicycle.push(push.roll()) }
-  bicycle.push(rider.sag())
-  bicycle.approach_speed(called.aim(rider.cruising_speed() + stretch.slope), pedaling_step)
-  bicycle.advance(rider.strength(Situation.at(bicycle.lean, bicycle.speed)))
-  jolt
 }
