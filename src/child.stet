@@ -18,7 +18,7 @@ pub const timid = 300
 pub const clingy = 300
 
 // The child starts to rely on a hand once it has been there for this many ticks.
-pub const grace_ticks = 3 * ticks_per_second
+const grace_ticks = 3 * ticks_per_second
 const max_held_ticks = 2 * grace_ticks
 
 pub type Child {

@@ -1,15 +1,18 @@
 // One afternoon in the park. Only `act` and `tick` change it, and neither knows about the screen.
+//
+// The claims spell out their numbers, so that a slip in a constant can't change them along with the
+// code. Distances are in millimeters.
 must only panic explicitly
 
-part game/call_out, game/nudge, game/ride, game/thumbs_up
+part game/call_out, game/nudge, game/ride, game/thumbs_up, game/tick_rules
 
 import random { Rng }
-import ./bike { Bike, Lean, Roll, Side, Speed, is_upright, max_roll, ticks_per_second }
+import ./bike { Bike, Lean, Roll, Side, Speed, is_upright, ticks_per_second }
 import ./calls { Call, Calls, Countdown, follows }
-import ./child { Child, full, grace_ticks }
-import ./parent { Pace, Parent, arms_reach, closest_gap }
+import ./child { Child }
+import ./parent { Pace, Parent }
 import ./park { Stretch, lap_length }
-import ./skills { Depth, Situation, is_similar, mastered }
+import ./skills { Depth, Situation, is_similar }
 import ./solo { Solo }
 import ./wobble { Sample, Wobble }
 
@@ -75,18 +78,18 @@ pub type Game {
   // Every way of helping counts as a touch.
   claim if @parent.is_holding or @nudge is not none { @is_touched }
   // **Arm's reach**, and **the last ride is hands off.**
-  claim if @is_touched { @parent.gap <= arms_reach and @phase is :riding }
-  claim if @phase is :standing { @parent.gap <= arms_reach and @parent.pace is :stand }
+  claim if @is_touched { @parent.gap <= 1000 and @phase is :riding }
+  claim if @phase is :standing { @parent.gap <= 1000 and @parent.pace is :stand }
   // The player has no say after a fall, so the parent jogs over whenever breath allows.
-  claim if @phase is :fallen(_) and @parent.gap > arms_reach {
+  claim if @phase is :fallen(_) and @parent.gap > 1000 {
     @parent.pace == if @parent.is_winded { Pace.walk } else { Pace.jog }
   }
   claim if @phase is :standing | :riding | :dusk | :last_ride { not @bike.has_fallen() }
   claim if @phase is :standing | :dusk { @bike.lean == 0 }
   // **The last ride** starts at the gate, and is over exactly at a fall or at the end of the lap.
   claim if @phase is :dusk { @bike.distance == 0 }
-  claim if @phase is :last_ride { @bike.distance < lap_length }
-  claim if @phase is :over { @bike.has_fallen() or @bike.distance >= lap_length }
+  claim if @phase is :last_ride { @bike.distance < 144_000 }
+  claim if @phase is :over { @bike.has_fallen() or @bike.distance >= 144_000 }
   claim @wobble.samples.is_empty() == is_upright(@bike.lean)
   // **A softened wobble** can't teach, and no help is carried over to the next ride.
   claim if @is_softened {
@@ -144,7 +147,7 @@ pub fn Game.act(edit self, action: Action) -> Event? {
 
   // **Arm's reach.** Within it a grab or a nudge always works, and beyond it neither does anything.
   claim if old @phase is :riding and action is :grab | :nudge(_) {
-    if old @parent.gap > arms_reach {
+    if old @parent.gap > 1000 {
       identical(self, old self)
     } else if action is :nudge(side) {
       @nudge == some(Nudge { side, strength: old @nudge_strength })
@@ -234,7 +237,7 @@ pub fn Game.act(edit self, action: Action) -> Event? {
   // Nor can one set it up: no key draws on the luck, and every child starts the same way.
   claim identical(@rng, old @rng)
   claim if old @phase is :dusk and action is :start_last_ride {
-    @phase is :last_ride and @bike == Bike { speed: kick_off_speed }
+    @phase is :last_ride and @bike == Bike { speed: 200 }
   } else {
     (@phase is :last_ride | :over) == (old @phase is :last_ride | :over)
   }
@@ -289,249 +292,44 @@ fn Game.act_while_riding(edit self, action: Action) -> Event? {
 }
 
 pub fn Game.tick(edit self) -> Event? {
-  spec is_moving = (old @phase) is :riding | :last_ride
-  spec is_coasting = is_moving and not (old @parent).is_holding
-  spec goes_on = (old @ticks) + 1 < afternoon_ticks or not (old self).is_practicing()
+  // game/tick_rules.stet defines each of these.
+  spec was = old self
 
-  // **Only without help.** The child learns only on coming back upright, from a wobble in which no
-  // tick was touched, and always learns from that.
-  claim (result is :recovered(_)) or @child.skills == old @child.skills
-  claim if result is :recovered(_) {
-    is_moving and is_upright(@bike.lean) and not old @is_touched and is_unaided(old @wobble)
-  }
+  // **Learning**
+  claim learns_only_without_help(was, self, result)
+  claim wobble_records_the_tick(was, self)
+  claim nudge_against_tipping_is_help(was, self)
+  claim teaches_only_similar_situations(was, self, result)
 
-  claim if is_moving and goes_on and is_upright(@bike.lean) and not old @is_touched {
-    if is_unaided(old @wobble) { result is :recovered(_) }
-  }
+  // **Steering**
+  claim Bike.advance.calls.size == if was.is_coasting() { 1 } else { 0 }
+  claim before Bike.advance(bicycle, strength) { is_steered_by_skill(was, bicycle, strength) }
+  claim before Bike.advance(bicycle, _) { is_pushed_by_nudge_and_sag(was, bicycle) }
 
-  // The wobble has every tick that was ridden off upright, with its touch or the help before it.
-  claim if is_moving and @phase is :riding | :last_ride and not is_upright(@bike.lean) {
-    @wobble.samples
-      == old @wobble.samples + [
-        Sample {
-          lean: @bike.lean,
-          speed: @bike.speed,
-          is_touched: old @is_touched or @is_softened,
-        },
-      ]
-  }
+  // **Speed and calls**
+  claim calls_move_on(was, self)
+  claim speed_follows_aim_or_pace(was, self)
 
-  // **A nudge against the tipping is help,** even on a jolt's own tick. It lasts for as long as the
-  // bicycle goes on tipping that way, with no hold and no new jolt.
-  claim if not is_coasting and @phase is :riding { not @is_softened }
-  claim if is_coasting and goes_on {
-    if last Stretch.jolt returned some(jolt) {
-      @is_softened == (is_against(old @nudge, jolt) and is_same_way(@bike.roll, jolt))
-    } else {
-      @is_softened
-        == ((old @is_softened or is_against(old @nudge, old @bike.roll))
-          and is_same_way(@bike.roll, old @bike.roll))
-    }
-  }
+  // **Confidence**
+  claim falls_cost_confidence(was, self, result)
+  claim saves_and_comfort_add_confidence(was, self, result)
+  claim each_save_offers_one_thumbs_up(was, self, result)
 
-  // **Only similar situations** to the worst that the child was really in.
-  claim if result is :recovered(lesson) {
-    any worst in old @wobble.samples {
-      lesson == Situation.at(worst.lean, worst.speed)
-        and every sample in old @wobble.samples { sample.lean.abs() <= worst.lean.abs() }
-    }
-  }
+  // **Reliance**
+  claim grace_goes_a_tick_at_a_time(was, self)
+  claim only_long_holds_teach_reliance(was, self, result)
 
-  claim if result is :recovered(lesson) {
-    every other: Situation {
-      if is_similar(lesson, other) {
-        @child.skills.at(other) > (old @child).skills.at(other)
-          or @child.skills.at(other) == mastered
-      } else {
-        @child.skills.at(other) == (old @child).skills.at(other)
-      }
-    }
-  }
+  // **The parent**
+  claim hand_stays_as_it_was_left(was, self)
+  claim pace_costs_breath(was, self)
+  claim rest_gives_breath_back(was, self)
+  claim gap_follows_the_speeds(was, self)
+  claim parent_comes_over_after_a_fall(was, self)
 
-  // **Steered by what was learned.** A bicycle that nobody holds is steered once a tick, with the
-  // child's strength for the lean and the speed that it has.
-  claim Bike.advance.calls.size == if is_coasting { 1 } else { 0 }
-  claim before Bike.advance(bicycle, strength) {
-    bicycle.lean == (old @bike).lean
-      and strength == (old @child).strength(Situation.at(bicycle.lean, bicycle.speed))
-  }
-
-  // **Leaning on the hand.** In a wobble, the child's sag is added to the roll, as is any nudge.
-  claim before Bike.advance(bicycle, _) {
-    is_upright(bicycle.lean) or bicycle.roll == pushed((old @bike).roll, old @nudge, old @child)
-  }
-
-  // An upright bicycle gets them too, on top of any jolt, so a nudge is as hard as its strength
-  // says.
-  claim before Bike.advance(bicycle, _) {
-    if last Stretch.jolt returned some(jolt) {
-      bicycle.roll == pushed(jolt, old @nudge, old @child)
-    } else {
-      bicycle.roll == pushed((old @bike).roll, old @nudge, old @child)
-    }
-  }
-
-  // **Calls** move on once in each tick of a ride, held or not, and only the ride's end cuts in.
-  claim if @phase is :riding { follows(@calls, old @calls, is_upright((old @bike).lean)) }
-
-  // An unheld bicycle's speed moves gradually toward the child's aim, which no call can change in
-  // the middle of a wobble.
-  spec usual_speed = (old @child).cruising_speed() + Stretch.at((old @bike).distance).slope
-  claim if is_coasting and goes_on {
-    aim = if is_upright((old @bike).lean) {
-      @calls.aim(usual_speed)
-    } else {
-      (old @calls).aim(usual_speed)
-    }
-
-    @bike.speed == aim.clamp((old @bike).speed - 6, (old @bike).speed + 6)
-  }
-
-  claim if @phase is :riding and not is_upright((old @bike).lean) {
-    @calls.heeded?.call == (old @calls).heeded?.call
-  }
-
-  // A held one goes at the parent's pace, whatever was called.
-  claim if old @parent.is_holding and goes_on {
-    @bike.speed == (old @parent.pace).speed.clamp((old @bike).speed - 20, (old @bike).speed + 20)
-  }
-
-  // The chosen strength lasts through falls and stops.
-  claim if @is_practicing() { @nudge_strength == old @nudge_strength }
-
-  // **The longest solo** is worked out from a true record of the ticks. Dusk adds a break to it.
-  claim @solo.history
-    == old @solo.history
-      + [is_moving and not old @is_touched and result is not :fell]
-      + if goes_on { [] } else { [false] }
-
-  // The totals count each recovery and each fall once.
-  claim @recoveries == old @recoveries + if result is :recovered(_) { 1 } else { 0 }
-  claim @falls == old @falls + if result is :fell { 1 } else { 0 }
-
-  // A touch counts for one tick, unless the hand stays.
-  claim @is_touched == @parent.is_holding and (old @parent.is_holding or not @parent.is_holding)
-
-  // **Falls cost confidence,** and a child who's being held never falls.
-  claim if is_moving and goes_on { (result is :fell) == @bike.has_fallen() }
-  claim if result is :fell {
-    @child.confidence < old @child.confidence or @child.confidence == 0
-  }
-
-  claim if old @parent.is_holding { result is not :fell }
-
-  // Nothing else costs any, a recovery adds some, and comfort can't take it past half.
-  claim result is :fell or @child.confidence >= old @child.confidence
-  claim if result is :recovered(_) {
-    @child.confidence > old @child.confidence or @child.confidence == full
-  } else {
-    @child.confidence <= max(old @child.confidence, full / 2)
-  }
-
-  claim if (old @phase is :standing or old @parent.is_holding)
-      and old @child.confidence < full / 2 {
-    @child.confidence > old @child.confidence
-  }
-
-  // **One thumbs-up for each save.** Only a save in practice gives the chance of one. It lasts
-  // until 20 more ticks have passed, another wobble begins or the ride ends, and never comes back.
-  claim if @phase is not :riding or not is_upright(@bike.lean) {
-    @fresh_save is none
-  } else if result is :recovered(lesson) {
-    @fresh_save == some(Save { depth: lesson.depth, age: 0 })
-  } else if old @fresh_save is some(save) and save.age + 1 < 20 {
-    @fresh_save == some(Save { depth: save.depth, age: save.age + 1 })
-  } else {
-    @fresh_save is none
-  }
-
-  // The save itself adds as much as its thumbs-up will.
-  claim if result is :recovered(lesson) {
-    @child.confidence == min(old @child.confidence + worth(lesson.depth), 1000)
-  }
-
-  // **Constant holding** teaches reliance, and nothing but a touch does. Nudges count as holding.
-  claim if old @is_touched {
-    @child.held_ticks > old @child.held_ticks or @child.held_ticks >= grace_ticks
-  }
-
-  claim if old @is_touched and old @child.held_ticks >= 30 {
-    @child.reliance > old @child.reliance or @child.reliance == full
-  }
-
-  claim if not old @is_touched or old @child.held_ticks < 30 {
-    @child.reliance <= old @child.reliance
-  }
-
-  // The grace is used up and won back a tick at a time, so a brief release doesn't restart it.
-  claim (@child.held_ticks - old @child.held_ticks).abs() <= 1
-  claim if (is_moving or old @phase is :standing) and not old @is_touched {
-    @child.held_ticks == max(old @child.held_ticks - 1, 0)
-  }
-
-  // Only a recovery wears reliance off, and it always does.
-  claim (@child.reliance < old @child.reliance)
-    == (result is :recovered(_) and old @child.reliance > 0)
-
-  // **Limited breath.** Riding at anything faster than a walk uses some up.
-  claim if is_moving and old @parent.pace is :jog | :run | :sprint {
-    @parent.breath < old @parent.breath
-  }
-
-  // A tick of riding costs what its pace does, which is what `steady_is_cheapest` adds up.
-  spec stooping = if (old @parent).is_holding { 2 } else { 0 }
-  spec breath_gained = (old @parent).pace.breath_per_tick - stooping
-  claim if is_moving {
-    @parent.breath == (old @parent.breath + breath_gained).clamp(0, 1000)
-  }
-
-  // It comes back only at a walk or a standstill, and running out means walking until 30% is back.
-  claim @parent.breath <= old @parent.breath
-    or old @parent.pace is :stand | :walk
-    or @parent.pace is :stand
-  claim @parent.is_winded
-    == (@parent.breath == 0 or (old @parent.is_winded and @parent.breath < 300))
-  claim if old @phase is :standing {
-    @parent.breath > old @parent.breath or @parent.breath == 1000
-  }
-
-  // **Arm's reach** has to be run for: the gap changes by the difference between the two speeds.
-  claim if is_coasting and goes_on {
-    @parent.gap == max(old @parent.gap + @bike.speed - (old @parent.pace).speed, closest_gap)
-  }
-
-  // A hold lasts until the parent lets go or stops.
-  claim if old @parent.is_holding and @phase is :riding { @parent.is_holding }
-
-  // After a fall the parent always gets closer, and only then does the child start to get up.
-  claim if old @phase is :fallen(ticks_left) and goes_on {
-    if old @parent.gap > arms_reach {
-      @parent.gap < old @parent.gap
-        and @parent.gap == old @parent.gap - (old @parent.pace).speed
-        and @phase == old @phase
-    } else if ticks_left > 0 {
-      @phase is :fallen(now_left)
-        and now_left == ticks_left - 1
-        and @parent.gap <= arms_reach
-        and @parent.pace is :stand
-        and (@parent.breath > old @parent.breath or @parent.breath == 1000)
-    } else {
-      @phase is :standing
-    }
-  }
-
-  // **One afternoon.** Practice always uses up time, and never resumes once it's over.
-  claim if (old self).is_practicing() { @ticks == old @ticks + 1 } else { not @is_practicing() }
-  claim if @ticks >= afternoon_ticks { not @is_practicing() }
-  claim if (old self).is_practicing() {
-    if @ticks < 2400 { @is_practicing() } else { @phase is :dusk }
-  }
-
-  // **The last ride** always gets further, so it ends. Waiting for it changes nothing.
-  claim if old @phase is :last_ride { @phase is :last_ride | :over }
-  claim if is_coasting and goes_on { @bike.distance > old @bike.distance }
-  claim if is_moving and goes_on { @bike.distance == old @bike.distance + @bike.speed }
-  claim if old @phase is :dusk | :over { identical(self, Game { ..old self, solo: @solo }) }
+  // **The afternoon**
+  claim records_are_true(was, self, result)
+  claim practice_lasts_one_afternoon(was, self)
+  claim ride_gets_further(was, self)
 
   was_practicing = @is_practicing()
   var event: Event? = none
@@ -548,36 +346,6 @@ pub fn Game.tick(edit self) -> Event? {
   }
 
   event
-}
-
-spec fn is_unaided(stumble: Wobble) -> Bool {
-  stumble.samples.size > 0 and every sample in stumble.samples { not sample.is_touched }
-}
-
-spec fn worth(depth: Depth) -> Int {
-  match depth {
-    :slight => 15
-    :hard => 30
-    :deep => 45
-  }
-}
-
-spec fn is_against(nudge: Nudge?, roll: Int) -> Bool {
-  (nudge?.side is some(:left) and roll > 0) or (nudge?.side is some(:right) and roll < 0)
-}
-
-spec fn is_same_way(roll: Int, other: Int) -> Bool {
-  (roll > 0 and other > 0) or (roll < 0 and other < 0)
-}
-
-spec fn pushed(roll: Int, nudge: Nudge?, rider: Child) -> Int {
-  nudged = roll + match nudge {
-    some(Nudge { side: :left, strength }) => -140 - 20 * strength
-    some(Nudge { side: :right, strength }) => 140 + 20 * strength
-    none => 0
-  }
-
-  min(nudged.clamp(-max_roll, max_roll) + rider.sag(), max_roll)
 }
 
 fn Game.rest(edit self) {

@@ -4,7 +4,7 @@ must only panic explicitly
 import ./bike { Speed }
 
 // Distances are in millimeters, from the parent to the seat.
-pub const arms_reach = 1000
+const arms_reach = 1000
 pub const closest_gap = 400
 const earshot = 5000
 

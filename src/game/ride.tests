@@ -66,7 +66,7 @@ test "a held bicycle goes at the parent's pace" {
   (pace, speed) = each((Pace.walk, 150), (Pace.jog, 260), (Pace.run, 370), (Pace.sprint, 480))
   game.parent.set_pace(pace)
   _ = game.run(30)
-  expect game.bike.speed == speed and game.parent.gap == closest_gap
+  expect game.bike.speed == speed and game.parent.gap == parent.closest_gap
 }
 
 test "a child who's let go pedals at a speed that depends on the slope and on confidence" {
