@@ -1,4 +1,4 @@
-// The game together with what only the screen cares about, such as a pause and the latest speech.
+// The game together with what only the screen cares about, such as a pause and the latest words.
 must only panic explicitly
 
 import ./advice { Advice }

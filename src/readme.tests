@@ -1,16 +1,37 @@
-// Checks README.md's tip on reading the bar against real wobbles.
+// Checks README.md's first ride and its tip on reading the bar against the game.
 import ./game { Game }
 import ./replay
+import ./skills { Situation }
 import ./teacher { Style, Teacher }
 
 const readme: [u8] = embed "../README.md"
 
-// The paragraph with the tip, on one line.
-fn tip() -> Text {
+// The paragraph that begins with these words, on one line.
+fn paragraph(opening: Str) -> Text {
   text = readme.utf8() else panic("README.md isn't text")
-  paragraph = text.split_text("\n\n").first_where(part => part.starts_with("Watch the bar"))
-  (paragraph else panic("README.md has no tip")).replace("\n", " ")
+  at = text.find_bytes(opening) else panic("README.md doesn't have {opening}")
+  text[at..].cut_text("\n\n").0.replace("\n", " ")
 }
+
+test "the first ride goes as README.md shows, even if the two seconds are counted badly" {
+  expect paragraph("### A first ride").contains("--seed 7")
+  quoted = paragraph("1. Press Enter.").split('"').list().chunks(2).filter_map(pair => pair.get(1))
+
+  // A hold of three seconds would get a warning as well.
+  (push_off, held) = (each(1, 100), each(15..30))
+  let_go = push_off + held
+  script = "{push_off}:_ {let_go}:x"
+  shown = replay.transcript(7, script, until: let_go + 40, app => app.advice().text)
+  expect shown[3].0 == let_go + 10 and shown[4].0 == let_go + 37
+
+  praised = replay.keys(7, "{script} {let_go + 45}:t")
+  expect shown.map(run => run.2) + [praised.speaking() else ""] == quoted.map(line => copy line)
+  lesson = Situation { side: :right, depth: :slight, tempo: :steady }
+  expect praised.game.child.skills.at(lesson) == 34
+  expect replay.keys(7, "{script} {let_go + 45}:t", until: let_go + 70).game.wobble.is_under_way()
+}
+
+fn tip() -> Text { paragraph("Watch the bar") }
 
 test "the tip says to grab a bar that slows all the way to halfway through the yellow" {
   var app = replay.keys(853, "0:_x"), leans: List<Int> = [0]
