@@ -46,7 +46,7 @@
 ### Confidence and reliance
 - Of a full confidence of 1,000, a save adds 15, 30 or 45 for a slight, hard or deep lean. Being
   held or resting restores it, but only to the half that the child starts with.
-- More skill, more confidence or less reliance on the hand never makes the child steer more weakly.
+- Skill and confidence make the child steer harder, and reliance on the hand more weakly.
 - From an eighth of full reliance, the child also sags to the right. That shows only when steering
   takes all of their strength, so in calm riding only the meter and their words need show it.
 - Nudges count as holding, and letting go for an instant doesn't restart the three seconds of grace.
@@ -96,11 +96,11 @@
 - The advice warns of a wobble in practice, and says so if it counts as touched and won't teach.
   Advice about being winded, holding the seat or being out of reach comes first.
 - Advice about a save, a touched wobble, a failed grab or nudge, or a refused call ends after two
-  seconds, or when another of those, a fall or the verdict replaces it. Neither a thumbs-up nor a
-  jolt alone ends it.
-- The first two are out of date during another wobble. A failed grab is while the seat is in reach,
-  a refusal is during a wobble or once its reason stops applying, and both are when there's no
-  practice ride.
+  seconds, or when another of those, a fall or the verdict replaces it. A jolt alone never ends it,
+  and a thumbs-up has no advice of its own.
+- The first two are out of date during another wobble. The last two are out of date when there's no
+  practice ride. So is a failed grab while the seat is in reach, and a refusal during a wobble or
+  once its reason stops applying.
 - Advice that's out of date comes back if that passes within its two seconds, unless it's a refusal
   or there has been a jolt since it began.
 - The verdict blames fear only after five falls in practice, with confidence under 30% before the

@@ -95,7 +95,7 @@ how it's drawn. `stet prove --list-claims` lists the exact claims, which cover m
   least 880 of 1,000. One who never lets go, catches everything or catches nothing wins at most 5
   of 100.
 - **The screen, the keys and the timer are tested,** and so are Robin's lines, the truth of the
-  advice and which verdict comes first. The picture and the colors have only a few examples.
+  advice and the rest of the verdict's rule. The picture and the colors have only a few examples.
 - **This page's first ride and its tip on the bar are tested** against the game.
 
 ## The files
